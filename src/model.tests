@@ -13,3 +13,37 @@ pub fn word_lengths(picture: Picture) -> List<Int> {
   lines = picture + flipped_diagonally(picture)
   lines.flat_map(line => line.split('#').map(run => run.size)).filter(length => length > 0)
 }
+
+pub fn is_symmetric(picture: Picture) -> Bool {
+  squares = picture.join("")
+  squares.bytes.reversed() == squares.bytes
+}
+
+// Walks out from one white square, and sees whether it meets all the others.
+pub fn is_connected(picture: Picture) -> Bool {
+  var whites = List<(Int, Int)>()
+  for row, squares in picture {
+    for column, square in squares.bytes {
+      if square == '.' { whites.push((row, column)) }
+    }
+  }
+
+  start = whites.first() else return false
+  var reached: List<(Int, Int)> = [start], visited = 0
+  while visited < reached.size {
+    (row, column) = reached[visited]
+    for other in whites {
+      if (other.0 - row).abs() + (other.1 - column).abs() == 1 { reached.push_unique(other) }
+    }
+
+    visited += 1
+  }
+
+  reached.size == whites.size
+}
+
+pub fn qualifies(picture: Picture) -> Bool {
+  is_symmetric(picture)
+    and word_lengths(picture).all(length => length >= 3)
+    and is_connected(picture)
+}
