@@ -1,4 +1,5 @@
 // A slow, plain model of SPEC.md, which works on pictures and calls none of the program's code.
+import ./pattern { Width }
 import ./pictures { Picture, draw }
 
 pub fn mirrored(picture: Picture) -> Picture {
@@ -46,4 +47,20 @@ pub fn qualifies(picture: Picture) -> Bool {
   is_symmetric(picture)
     and word_lengths(picture).all(length => length >= 3)
     and is_connected(picture)
+}
+
+// Tries every way to fill the first half of the squares, with the second half as its reverse.
+pub fn qualifying_pictures(width: Width) -> List<Picture> {
+  squares = width * width
+  var found = List<Picture>()
+  for bits in 0..1 << squares.ceil_div(2) {
+    picture = draw(width, (row, column) => {
+      at = row * width + column
+      ((bits >> min(at, squares - 1 - at)) & 1) == 1
+    })
+
+    if qualifies(picture) { found.push(picture) }
+  }
+
+  found
 }
