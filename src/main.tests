@@ -1,0 +1,38 @@
+import server/scenarios { CommandResult, run_command }
+
+test "the table lists word counts in order, and then the total" with scenarios {
+  scenarios.run(main, autostart: false, () => {
+    expected = """
+      Words  Patterns
+          6         1
+          8         2
+         10         7
+      Total        10
+      """
+
+    expect run_command("5") == CommandResult { stdout: "{expected}\n" }
+  })
+}
+
+test "a width that's too narrow for a word has an empty table" with scenarios {
+  scenarios.run(main, autostart: false, () => {
+    expect run_command(each("1", "2"))
+      == CommandResult { stdout: "Words  Patterns\nTotal         0\n" }
+  })
+}
+
+test "anything but one width from 1 to 9 is refused" with scenarios {
+  (arguments, problem) = each(
+    ("0", "WIDTH must be 1 to 9"),
+    ("10", "WIDTH must be 1 to 9"),
+    ("-3", "WIDTH must be 1 to 9"),
+    ("nine", "WIDTH has to be an integer"),
+    ("", "too few arguments for WIDTH: expected 1"),
+    ("3 4", "too many arguments for WIDTH: expected 1"),
+  )
+
+  scenarios.run(main, autostart: false, () => {
+    expect run_command(arguments)
+      == CommandResult { exit_code: 2, stderr: "gridcount: {problem} (see --help)\n" }
+  })
+}
