@@ -10,8 +10,24 @@ pub type Line = Int where 0 <= it < max_width
 // A narrower pattern uses the top left of `white`, and leaves the rest false. So two patterns are
 // equal just when they look the same.
 pub type Pattern { pub readonly width: Width, white: [[Bool; max_width]; max_width] }
+  claim every row in 0..max_width {
+    every column in 0..max_width {
+      if @white[row][column] { row < @width and column < @width }
+    }
+  }
+
+pub proof fn same_squares_are_equal(a: Pattern, b: Pattern) {
+  require a.width == b.width
+  require every row: Line, column: Line { a.is_white(row, column) == b.is_white(row, column) }
+  claim a == b
+}
 
 pub fn Pattern.all_white(width: Width) -> Pattern {
+  claim result.width == width
+  claim every row in 0..width {
+    every column in 0..width { result.is_white(row, column) }
+  }
+
   var white = [[false; max_width]; max_width]
   for row in 0..width {
     for column in 0..width { white[row][column] = true }
@@ -25,10 +41,22 @@ pub fn Pattern.is_white(self, row: Int, column: Int) -> Bool {
   0 <= row < @width and 0 <= column < @width and @white[row][column]
 }
 
-pub fn Pattern.blacken(edit self, row: Line, column: Line) { @white[row][column] = false }
+pub fn Pattern.blacken(edit self, row: Line, column: Line) {
+  claim @width == old @width
+  claim every r: Int, c: Int {
+    @is_white(r, c) == ((old self).is_white(r, c) and not (r == row and c == column))
+  }
+
+  @white[row][column] = false
+}
 
 // Returns the pattern with left and right swapped.
 pub fn Pattern.mirrored(self) -> Pattern {
+  claim result.width == @width
+  claim every row: Line, column: Line {
+    result.is_white(row, column) == @is_white(row, @width - 1 - column)
+  }
+
   var white = [[false; max_width]; max_width]
   for row in 0..@width {
     for column in 0..@width { white[row][column] = @white[row][@width - 1 - column] }
@@ -37,11 +65,24 @@ pub fn Pattern.mirrored(self) -> Pattern {
   Pattern { width: @width, white }
 }
 
+pub proof fn mirror_undoes_itself(grid: Pattern) {
+  claim grid.mirrored().mirrored() == grid
+
+  same_squares_are_equal(grid.mirrored().mirrored(), grid)
+}
+
 // Counts the unbroken runs of white squares, across and down, by their first squares.
 pub fn Pattern.word_count(self) -> Size {
+  claim result == range_list(0, @width).sum(row => words_starting_in(self, row, @width))
+
   var words = 0
   for row in 0..@width {
+    invariant words == range_list(0, row).sum(above => words_starting_in(self, above, @width))
+
+    spec words_above = words
     for column in 0..@width {
+      invariant words == words_above + words_starting_in(self, row, column)
+
       if not @is_white(row, column) { continue }
       if not @is_white(row, column - 1) { words += 1 }
       if not @is_white(row - 1, column) { words += 1 }
@@ -49,4 +90,16 @@ pub fn Pattern.word_count(self) -> Size {
   }
 
   words
+}
+
+// A run has just one first square, which is white and comes after a black one or the edge.
+pub spec fn words_starting_in(grid: Pattern, row: Int, columns: Int) -> Int {
+  range_list(0, columns).sum(column => words_starting_at(grid, row, column))
+}
+
+pub spec fn words_starting_at(grid: Pattern, row: Int, column: Int) -> Int {
+  if not (0 <= row < grid.width and 0 <= column < grid.width) { return 0 }
+  starts_across = grid.is_white(row, column) and not grid.is_white(row, column - 1)
+  starts_down = grid.is_white(row, column) and not grid.is_white(row - 1, column)
+  Int(starts_across) + Int(starts_down)
 }
