@@ -1,11 +1,16 @@
 // Decides whether one pattern qualifies.
+import ./definition
 import ./pattern { Line, Pattern }
 
 pub fn qualifies(grid: Pattern) -> Bool {
+  claim result == definition.qualifies(grid)
+
   is_symmetric(grid) and has_only_long_words(grid) and is_connected(grid)
 }
 
 fn is_symmetric(grid: Pattern) -> Bool {
+  claim result == definition.is_symmetric(grid)
+
   last = grid.width - 1
   for row in 0..grid.width {
     for column in 0..grid.width {
@@ -17,6 +22,8 @@ fn is_symmetric(grid: Pattern) -> Bool {
 }
 
 fn has_only_long_words(grid: Pattern) -> Bool {
+  claim result == definition.has_only_long_words(grid)
+
   for row in 0..grid.width {
     for column in 0..grid.width {
       if is_in_short_word(grid, row, column) { return false }
@@ -28,6 +35,9 @@ fn has_only_long_words(grid: Pattern) -> Bool {
 
 // Says whether the square is white, and its word across or down has fewer than three letters.
 pub fn is_in_short_word(grid: Pattern, row: Line, column: Line) -> Bool {
+  claim result
+    == (grid.is_white(row, column) and not definition.is_in_long_words(grid, row, column))
+
   grid.is_white(row, column)
     and not (is_long_word(step => grid.is_white(row, column + step))
       and is_long_word(step => grid.is_white(row + step, column)))
@@ -40,13 +50,22 @@ fn is_long_word(is_white: fn(Int) -> Bool) -> Bool {
 
 // The all-black grid has nothing to connect, and doesn't count as connected.
 fn is_connected(grid: Pattern) -> Bool {
+  claim result == definition.is_connected(grid)
+
   (row, column) = first_white(grid) else return false
   var unreached = grid
   flood(edit unreached, row, column)
+
+  // Whatever the flood left is sealed off from what it reached.
+  prove definition.is_sealed(grid, unreached)
+  prove if definition.has_white(unreached) { definition.is_pocket(grid, unreached) }
   first_white(unreached) is none
 }
 
 fn first_white(grid: Pattern) -> (Line, Line)? {
+  claim (result is not none) == definition.has_white(grid)
+  claim if result is some((row, column)) { grid.is_white(row, column) }
+
   for row in 0..grid.width {
     for column in 0..grid.width {
       if grid.is_white(row, column) { return (row, column) }
@@ -58,10 +77,36 @@ fn first_white(grid: Pattern) -> (Line, Line)? {
 
 // Blackens the square, and every white square that connects to it through shared sides.
 fn flood(edit grid: Pattern, row: Int, column: Int) {
+  claim grid.width == old grid.width and not grid.is_white(row, column)
+  claim every r: Int, c: Int {
+    if grid.is_white(r, c) { (old grid).is_white(r, c) }
+  }
+
+  // It doesn't stop short.
+  claim every r: Line, c: Line {
+    if was_flooded(old grid, grid, r, c) {
+      not (grid.is_white(r - 1, c)
+        or grid.is_white(r + 1, c)
+        or grid.is_white(r, c - 1)
+        or grid.is_white(r, c + 1))
+    }
+  }
+
+  // It never leaks into or out of a sealed region.
+  claim every region: Pattern, r: Line, c: Line {
+    if definition.is_sealed(old grid, region) and was_flooded(old grid, grid, r, c) {
+      (old grid).is_white(row, column) and region.is_white(r, c) == region.is_white(row, column)
+    }
+  }
+
   if not grid.is_white(row, column) { return }
   grid.blacken(row, column)
   flood(edit grid, row - 1, column)
   flood(edit grid, row + 1, column)
   flood(edit grid, row, column - 1)
   flood(edit grid, row, column + 1)
+}
+
+spec fn was_flooded(before: Pattern, after: Pattern, row: Line, column: Line) -> Bool {
+  before.is_white(row, column) and not after.is_white(row, column)
 }

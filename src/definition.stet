@@ -1,0 +1,65 @@
+// SPEC.md's definition of a qualifying pattern. The claims are stated in these terms, and none of
+// this is built into the program.
+import ./pattern { Line, Pattern }
+
+pub spec fn qualifies(grid: Pattern) -> Bool {
+  is_symmetric(grid) and has_only_long_words(grid) and is_connected(grid)
+}
+
+pub spec fn is_symmetric(grid: Pattern) -> Bool {
+  every row: Line, column: Line {
+    grid.is_white(row, column) == grid.is_white(grid.width - 1 - row, grid.width - 1 - column)
+  }
+}
+
+pub spec fn has_only_long_words(grid: Pattern) -> Bool {
+  every row: Line, column: Line {
+    if grid.is_white(row, column) { is_in_long_words(grid, row, column) }
+  }
+}
+
+// The square is one of three white ones in a line across, and of three in a line down.
+pub spec fn is_in_long_words(grid: Pattern, row: Line, column: Line) -> Bool {
+  across = any first in column - 2..=column {
+    grid.is_white(row, first) and grid.is_white(row, first + 1) and grid.is_white(row, first + 2)
+  }
+
+  down = any first in row - 2..=row {
+    grid.is_white(first, column)
+      and grid.is_white(first + 1, column)
+      and grid.is_white(first + 2, column)
+  }
+
+  across and down
+}
+
+pub spec fn is_connected(grid: Pattern) -> Bool {
+  has_white(grid) and every region: Pattern { not is_pocket(grid, region) }
+}
+
+pub spec fn has_white(grid: Pattern) -> Bool {
+  any row: Line, column: Line { grid.is_white(row, column) }
+}
+
+// A region is any set of squares, given as the white squares of a second pattern. It's a pocket if
+// it's sealed off, and the grid has white squares both inside it and outside it.
+pub spec fn is_pocket(grid: Pattern, region: Pattern) -> Bool {
+  is_sealed(grid, region)
+    and (any row: Line, column: Line {
+      grid.is_white(row, column) and region.is_white(row, column)
+    })
+    and (any row: Line, column: Line {
+      grid.is_white(row, column) and not region.is_white(row, column)
+    })
+}
+
+// Two white squares that share a side are both inside the region, or both outside it.
+pub spec fn is_sealed(grid: Pattern, region: Pattern) -> Bool {
+  every row: Line, column: Line {
+    if grid.is_white(row, column) {
+      is_inside = region.is_white(row, column)
+      (not grid.is_white(row, column + 1) or region.is_white(row, column + 1) == is_inside)
+        and (not grid.is_white(row + 1, column) or region.is_white(row + 1, column) == is_inside)
+    }
+  }
+}
