@@ -29,3 +29,15 @@ shared sides, and each of them is in a word of at least three letters, both acro
 It decides the squares in reading order as far as the center, each with its partner under a half
 turn, and backtracks as soon as it has made a word too short. Each finished grid is checked against
 all three conditions, with a flood fill for pockets, and is counted unless its mirror image was.
+
+## What's proved, and what's tested
+Proved for every width, against the definition in src/definition.stet:
+- No qualifying pattern is missed: either it or its mirror image is counted.
+- Every counted pattern qualifies, so none has a sealed-off pocket or a short word.
+- Two different patterns that mirror each other are never both counted.
+- The number for each word count is how many counted patterns have that many words, where a word is
+  counted by its first square.
+
+Only tested: reading the width, printing the table and its total, and finishing quickly without a
+crash. The tests run every width. Widths up to 5 are compared with a model that tries every
+symmetric grid, and 6 to 9 with tables from a separately written search.

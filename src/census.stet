@@ -1,18 +1,48 @@
 // Counts the qualifying patterns of one width by their number of words.
+import ./definition
 import ./pattern { Pattern, Width }
 import ./search
 
 // Maps each word count that occurs to its number of patterns.
 pub fn count_by_words(width: Width) -> Map<Int, Int> {
+  claim every words: Int {
+    (result.get(words) else 0)
+      == counted_patterns(width).keys().count(grid => grid.word_count() == words)
+  }
+
   var counts = Map<Int, Int>()
-  for grid in counted_patterns(width) { counts.increment(grid.word_count()) }
+  grids = counted_patterns(width).keys()
+  for at, grid in grids {
+    invariant every words: Int {
+      (counts.get(words) else 0) == grids[..at].count(done => done.word_count() == words)
+    }
+
+    counts.increment(grid.word_count())
+  }
+
   counts
 }
 
 // Keeps one of each pair of mirror images. A pattern that is its own reflection is kept too.
 fn counted_patterns(width: Width) -> Set<Pattern> {
+  // Only qualifying patterns are counted.
+  claim every grid in result { grid.width == width and definition.qualifies(grid) }
+
+  // None is missed.
+  claim every grid: Pattern {
+    if grid.width == width and definition.qualifies(grid) {
+      result.has(grid) or result.has(grid.mirrored())
+    }
+  }
+
+  // None is counted again as its mirror image.
+  claim every grid in result {
+    if result.has(grid.mirrored()) { grid.mirrored() == grid }
+  }
+
   var kept = Set<Pattern>()
   for grid in search.qualifying_patterns(width) {
+    proof pattern.mirror_undoes_itself(grid)
     if not kept.has(grid.mirrored()) { kept.add(grid) }
   }
 
