@@ -65,11 +65,7 @@ pub fn Pattern.mirrored(self) -> Pattern {
   Pattern { width: @width, white }
 }
 
-pub proof fn mirror_undoes_itself(grid: Pattern) {
-  claim grid.mirrored().mirrored() == grid
-
-  same_squares_are_equal(grid.mirrored().mirrored(), grid)
-}
+pub proof fn mirror_undoes_itself(grid: Pattern) { claim grid.mirrored().mirrored() == grid }
 
 // Counts the unbroken runs of white squares, across and down, by their first squares.
 pub fn Pattern.word_count(self) -> Size {
@@ -77,8 +73,6 @@ pub fn Pattern.word_count(self) -> Size {
 
   var words = 0
   for row in 0..@width {
-    invariant words == range_list(0, row).sum(above => words_starting_in(self, above, @width))
-
     spec words_above = words
     for column in 0..@width {
       invariant words == words_above + words_starting_in(self, row, column)

@@ -58,6 +58,8 @@ fn is_connected(grid: Pattern) -> Bool {
 
   // Whatever the flood left is sealed off from what it reached.
   prove definition.is_sealed(grid, unreached)
+
+  // So if it left anything, that's a pocket.
   prove if definition.has_white(unreached) { definition.is_pocket(grid, unreached) }
   first_white(unreached) is none
 }

@@ -139,6 +139,4 @@ proof fn finished_draft_is_the_grid(draft: Pattern, row: Line, column: Int, grid
   }
 
   claim grid == draft
-
-  pattern.same_squares_are_equal(grid, draft)
 }
