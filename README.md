@@ -35,6 +35,8 @@ Proved for every width, against the definition in src/definition.stet:
 - No qualifying pattern is missed: either it or its mirror image is counted.
 - Every counted pattern qualifies, so none has a sealed-off pocket or a short word.
 - Two different patterns that mirror each other are never both counted.
+- The mirror image of a qualifying pattern qualifies too, and has as many words, so it doesn't matter
+  which of the two is kept. Swapping top and bottom gives that same image.
 - The number for each word count is how many counted patterns have that many words, where a word is
   counted by its first square.
 

@@ -1,5 +1,6 @@
 // Counts the qualifying patterns of one width by their number of words.
 import ./definition
+import ./mirrors
 import ./pattern { Pattern, Width }
 import ./search
 
@@ -33,6 +34,14 @@ fn counted_patterns(width: Width) -> Set<Pattern> {
     if grid.width == width and definition.qualifies(grid) {
       result.has(grid) or result.has(grid.mirrored())
     }
+  }
+
+  // The mirror image that a counted pattern stands for qualifies, and has as many words.
+  claim every grid in result {
+    definition.qualifies(grid.mirrored()) and grid.mirrored().word_count() == grid.word_count()
+  } by {
+    mirrors.mirror_qualifies_too(grid)
+    mirrors.mirror_keeps_word_count(grid)
   }
 
   // None is counted again as its mirror image.
