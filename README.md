@@ -38,7 +38,8 @@ Proved for every width, against the definition in src/definition.stet:
 - The mirror image of a qualifying pattern qualifies too, and has as many words, so it doesn't matter
   which of the two is kept. Swapping top and bottom gives that same image.
 - The number for each word count is how many counted patterns have that many words, where a word is
-  counted by its first square.
+  counted by its first square. None of those numbers is 0, and they add up to the number of patterns
+  counted.
 
 Only tested: reading the width, printing the table and its total, and finishing quickly without a
 crash. The tests run every width. Widths up to 5 are compared with a model that tries every

@@ -11,12 +11,21 @@ pub fn count_by_words(width: Width) -> Map<Int, Int> {
       == counted_patterns(width).keys().count(grid => grid.word_count() == words)
   }
 
+  // A word count that no pattern has is left out.
+  claim every _, patterns in result { patterns > 0 }
+
+  // The numbers add up to the number of patterns.
+  claim result.values().sum() == counted_patterns(width).size
+
   var counts = Map<Int, Int>()
   grids = counted_patterns(width).keys()
   for at, grid in grids {
     invariant every words: Int {
       (counts.get(words) else 0) == grids[..at].count(done => done.word_count() == words)
     }
+
+    invariant every _, patterns in counts { patterns > 0 }
+    invariant counts.values().sum() == at
 
     counts.increment(grid.word_count())
   }
