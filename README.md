@@ -40,7 +40,9 @@ Proved for every width, against the definition in src/definition.stet:
 - The number for each word count is how many counted patterns have that many words, where a word is
   counted by its first square. None of those numbers is 0, and they add up to the number of patterns
   counted.
+- The table has one row for each word count that occurs, in rising order, and its total is the number
+  of patterns counted. Once a width has been read, the command prints just that width's table.
 
-Only tested: reading the width, printing the table and its total, and finishing quickly without a
+Only tested: reading the width, laying the table's cells out as text, and finishing quickly without a
 crash. The tests run every width. Widths up to 5 are compared with a model that tries every
 symmetric grid, and 6 to 9 with tables from a separately written search.

@@ -34,7 +34,7 @@ pub fn count_by_words(width: Width) -> Map<Int, Int> {
 }
 
 // Keeps one of each pair of mirror images. A pattern that is its own reflection is kept too.
-fn counted_patterns(width: Width) -> Set<Pattern> {
+pub fn counted_patterns(width: Width) -> Set<Pattern> {
   // Only qualifying patterns are counted.
   claim every grid in result { grid.width == width and definition.qualifies(grid) }
 

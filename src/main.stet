@@ -1,4 +1,5 @@
 import cli
+import io
 import unicode
 import ./census
 import ./pattern { Width }
@@ -12,18 +13,40 @@ data Options {
 
 Options is cli.Cli { width as "WIDTH" }
 
-fn format_counts(counts: Map<Int, Int>) -> Text {
+// Lists the word counts that occur, each with its number of patterns.
+fn in_order(counts: Map<Int, Int>) -> List<MapEntry<Int, Int>> {
+  claim every row in result { counts.get(row.key) == row.value }
+  claim every words, _ in counts { result.any(row => row.key == words) }
+  claim every at in 1..result.size { result[at - 1].key < result[at].key }
+
+  counts.entry_list().sorted_by(each => each.key)
+}
+
+fn table_cells(width: Width) -> List<List<Text>> {
+  claim result
+    == [["Words", "Patterns"]]
+      + in_order(census.count_by_words(width)).map(row => ["{row.key}", "{row.value}"])
+      + [["Total", "{census.counted_patterns(width).size}"]]
+
+  counts = census.count_by_words(width)
   var rows: List<List<Text>> = [["Words", "Patterns"]]
-  for entry in counts.entry_list().sorted_by(each => each.key) {
-    rows.push(["{entry.key}", "{entry.value}"])
-  }
+  for entry in in_order(counts) { rows.push(["{entry.key}", "{entry.value}"]) }
 
   rows.push(["Total", "{counts.values().sum()}"])
-  unicode.format_table(rows, [:right, :right])
+  rows
+}
+
+fn table_text(width: Width) -> Text {
+  unicode.format_table(table_cells(width), [:right, :right]).trim_end()
 }
 
 fn main() -> u8 {
+  claim cli.read<Options> called
+  claim every cli.read<Options> returned options {
+    result == 0 and io.printed() == "{table_text(options.width)}\n"
+  }
+
   options = cli.read<Options>("gridcount") catch e { return cli.report(e) }
-  Console.print(format_counts(census.count_by_words(options.width)).trim_end())
+  Console.print(table_text(options.width))
   0
 }
