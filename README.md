@@ -42,7 +42,8 @@ Proved for every width, against the definition in src/definition.stet:
   counted.
 - The table has one row for each word count that occurs, in rising order, and its total is the number
   of patterns counted. Once a width has been read, the command prints just that width's table.
+- Working out the table always ends, and can't crash except by running out of stack or memory.
 
-Only tested: reading the width, laying the table's cells out as text, and finishing quickly without a
-crash. The tests run every width. Widths up to 5 are compared with a model that tries every
+Only tested: reading the width, laying the table's cells out as text, and finishing quickly within
+the stack. The tests run every width. Widths up to 5 are compared with a model that tries every
 symmetric grid, and 6 to 9 with tables from a separately written search.

@@ -32,11 +32,15 @@ fn table_cells(width: Width) -> List<List<Text>> {
   var rows: List<List<Text>> = [["Words", "Patterns"]]
   for entry in in_order(counts) { rows.push(["{entry.key}", "{entry.value}"]) }
 
+  prove every at in 0..=counts.size { 0 <= counts.values()[..at].sum() <= counts.values().sum() }
   rows.push(["Total", "{counts.values().sum()}"])
   rows
 }
 
 fn table_text(width: Width) -> Text {
+  claim never panics except ["deep recursion"]
+  claim terminates
+
   unicode.format_table(table_cells(width), [:right, :right]).trim_end()
 }
 

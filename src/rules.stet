@@ -1,6 +1,6 @@
 // Decides whether one pattern qualifies.
 import ./definition
-import ./pattern { Line, Pattern }
+import ./pattern { Line, Pattern, max_width }
 
 pub fn qualifies(grid: Pattern) -> Bool {
   claim result == definition.qualifies(grid)
@@ -79,6 +79,8 @@ fn first_white(grid: Pattern) -> (Line, Line)? {
 
 // Blackens the square, and every white square that connects to it through shared sides.
 fn flood(edit grid: Pattern, row: Int, column: Int) {
+  decreases white_squares(grid)
+  claim white_squares(grid) <= white_squares(old grid)
   claim grid.width == old grid.width and not grid.is_white(row, column)
   claim every r: Int, c: Int {
     if grid.is_white(r, c) { (old grid).is_white(r, c) }
@@ -103,6 +105,7 @@ fn flood(edit grid: Pattern, row: Int, column: Int) {
 
   if not grid.is_white(row, column) { return }
   grid.blacken(row, column)
+  proof one_fewer_white_square(old grid, grid, row, column)
   flood(edit grid, row - 1, column)
   flood(edit grid, row + 1, column)
   flood(edit grid, row, column - 1)
@@ -111,4 +114,29 @@ fn flood(edit grid: Pattern, row: Int, column: Int) {
 
 spec fn was_flooded(before: Pattern, after: Pattern, row: Line, column: Line) -> Bool {
   before.is_white(row, column) and not after.is_white(row, column)
+}
+
+spec fn white_squares(grid: Pattern) -> Int {
+  range_list(0, max_width * max_width).count(at => is_white_at(grid, at))
+}
+
+// Numbers the squares of the widest grid in reading order.
+spec fn is_white_at(grid: Pattern, at: Int) -> Bool {
+  grid.is_white(at / max_width, at % max_width)
+}
+
+proof fn one_fewer_white_square(before: Pattern, after: Pattern, row: Line, column: Line) {
+  require before.is_white(row, column)
+  require every r: Int, c: Int {
+    after.is_white(r, c) == (before.is_white(r, c) and not (r == row and c == column))
+  }
+
+  claim white_squares(after) == white_squares(before) - 1
+
+  count_differs_at(
+    range_list(0, max_width * max_width),
+    row * max_width + column,
+    at => is_white_at(before, at),
+    at => is_white_at(after, at),
+  )
 }

@@ -4,7 +4,7 @@
 // together with its partner under a half turn. Later choices can only blacken squares, so once a
 // decided square is in a short word, no completion of that draft can qualify.
 import ./definition
-import ./pattern { Line, Pattern, Width }
+import ./pattern { Line, Pattern, Width, max_width }
 import ./rules
 
 // Mirror images are still separate here.
@@ -21,6 +21,7 @@ pub fn qualifying_patterns(width: Width) -> Set<Pattern> {
 // Adds the qualifying completions of a draft, whose next square to decide is at (row, column).
 fn complete(draft: Pattern, row: Line, column: Line, edit found: Set<Pattern>) {
   proved require column < draft.width and is_in_first_half(draft.width, row, column)
+  decreases (max_width - row) * max_width - column
   claim every grid in old found { found.has(grid) }
   claim every grid in found {
     (old found).has(grid) or (grid.width == draft.width and definition.qualifies(grid))
