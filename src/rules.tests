@@ -1,6 +1,7 @@
 import ./model
 import ./pattern { Width }
 import ./pictures { pattern_of, with_black_squares }
+import ./stacking
 
 test "an open grid qualifies from width 3, and an all-black one never does" {
   width = each(1..=9)
@@ -52,6 +53,17 @@ test "a pocket in the middle of the widest grid is refused" {
 
   expect is_symmetric(pockets) and has_only_long_words(pockets)
   expect not qualifies(pockets)
+}
+
+// Two open 3 by 3 blocks are the least that it takes, and they first fit apart at width 6.
+test "every grid whose only fault is a pocket is refused" {
+  width = each(1..=9)
+  pocketed = stacking.long_word_pictures(width).filter(picture => {
+    picture.any(row => row.has('.')) and not model.is_connected(picture)
+  })
+
+  expect pocketed.is_empty() == (width < 6)
+  expect pocketed.first_where(picture => qualifies(pattern_of(picture))) is none
 }
 
 test "a path may wind in all four directions" {
