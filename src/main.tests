@@ -1,4 +1,5 @@
 import server/scenarios { CommandResult, run_command }
+import ./stacking
 
 test "the table lists word counts in order, and then the total" with scenarios {
   scenarios.run(main, autostart: false, () => {
@@ -11,6 +12,14 @@ test "the table lists word counts in order, and then the total" with scenarios {
       """
 
     expect run_command("5") == CommandResult { stdout: "{expected}\n" }
+  })
+}
+
+test "each width prints the table that stacking rows gives" with scenarios {
+  width = each(1..=9)
+  expected = stacking.expected_table(width)
+  scenarios.run(main, autostart: false, () => {
+    expect run_command("{width}") == CommandResult { stdout: expected }
   })
 }
 

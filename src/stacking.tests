@@ -4,6 +4,26 @@ import ./model
 import ./pattern { Width }
 import ./pictures { Picture }
 
+// The table that the command should print. Of two mirror images, it counts the one that sorts
+// first.
+pub fn expected_table(width: Width) -> Text {
+  word_counts = qualifying_pictures(width)
+    .filter(picture => picture <= model.mirrored(picture))
+    .map(picture => model.word_lengths(picture).size)
+
+  var lines = table_line("Words", "Patterns")
+  for words in 0..=(word_counts.max() else 0) {
+    patterns = word_counts.count(count => count == words)
+    if patterns > 0 { lines += table_line("{words}", "{patterns}") }
+  }
+
+  lines + table_line("Total", "{word_counts.size}")
+}
+
+fn table_line(words: Str, patterns: Str) -> Text {
+  "{words.pad_start(5)}  {patterns.pad_start(8)}\n"
+}
+
 pub fn qualifying_pictures(width: Width) -> List<Picture> {
   long_word_pictures(width).filter(picture => model.is_connected(picture))
 }
@@ -69,4 +89,13 @@ test "each stack is symmetric, has only long words, and is listed once" {
   expect stacks.all(stack => model.is_symmetric(stack))
   expect stacks.all(stack => model.word_lengths(stack).all(length => length >= 3))
   expect Set.of(stacks).size == stacks.size
+}
+
+const saved_tables = embed "../test/tables/"
+
+test "stacking rows gives the tables that test/widest.sh expects" {
+  width = each(6..=9)
+  (_, saved) =
+    saved_tables.first_where(file => file.0 == "{width}.txt") else panic("no table is saved")
+  expect saved.utf8() == expected_table(width)
 }
