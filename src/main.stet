@@ -23,6 +23,8 @@ fn in_order(counts: Map<Int, Int>) -> List<MapEntry<Int, Int>> {
 }
 
 fn table_cells(width: Width) -> List<List<Text>> {
+  claim never panics except ["deep recursion"]
+  claim terminates
   claim result
     == [["Words", "Patterns"]]
       + in_order(census.count_by_words(width)).map(row => ["{row.key}", "{row.value}"])
@@ -37,20 +39,15 @@ fn table_cells(width: Width) -> List<List<Text>> {
   rows
 }
 
-fn table_text(width: Width) -> Text {
-  claim never panics except ["deep recursion"]
-  claim terminates
-
-  unicode.format_table(table_cells(width), [:right, :right]).trim_end()
-}
+fn lay_out(cells: [List<Text>]) -> Text { unicode.format_table(cells, [:right, :right]).trim_end() }
 
 fn main() -> u8 {
   claim cli.read<Options> called
   claim every cli.read<Options> returned options {
-    result == 0 and io.printed() == "{table_text(options.width)}\n"
+    result == 0 and io.printed() == "{lay_out(table_cells(options.width))}\n"
   }
 
   options = cli.read<Options>("gridcount") catch e { return cli.report(e) }
-  Console.print(table_text(options.width))
+  Console.print(lay_out(table_cells(options.width)))
   0
 }

@@ -41,6 +41,12 @@ pub fn Pattern.is_white(self, row: Int, column: Int) -> Bool {
   0 <= row < @width and 0 <= column < @width and @white[row][column]
 }
 
+// The other claims are stated in terms of `is_white`, so they would share a mistake in it. This
+// says what it gives beyond the edge, and `all_white` and `blacken` say what it gives inside.
+pub proof fn white_squares_are_inside(grid: Pattern, row: Int, column: Int) {
+  claim if grid.is_white(row, column) { 0 <= row < grid.width and 0 <= column < grid.width }
+}
+
 pub fn Pattern.blacken(edit self, row: Line, column: Line) {
   claim @width == old @width
   claim every r: Int, c: Int {
