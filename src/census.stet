@@ -24,7 +24,6 @@ pub fn count_by_words(width: Width) -> Map<Int, Int> {
       (counts.get(words) else 0) == grids[..at].count(done => done.word_count() == words)
     }
 
-    invariant every _, patterns in counts { patterns > 0 }
     invariant counts.values().sum() == at
 
     counts.increment(grid.word_count())

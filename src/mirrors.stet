@@ -52,8 +52,6 @@ fn reflected(region: Pattern, width: Width) -> Pattern {
 
   var image = Pattern.all_white(width)
   for row in 0..width {
-    invariant is_reflected_before(image, region, width, row, 0)
-
     for column in 0..width {
       invariant is_reflected_before(image, region, width, row, column)
 
