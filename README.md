@@ -35,15 +35,25 @@ Proved for every width, against the definition in src/definition.stet:
 - No qualifying pattern is missed: either it or its mirror image is counted.
 - Every counted pattern qualifies, so none has a sealed-off pocket or a short word.
 - Two different patterns that mirror each other are never both counted.
-- The mirror image of a qualifying pattern qualifies too, and has as many words, so it doesn't matter
-  which of the two is kept. Swapping top and bottom gives that same image.
-- The number for each word count is how many counted patterns have that many words, where a word is
-  counted by its first square. None of those numbers is 0, and they add up to the number of patterns
-  counted.
-- The table has one row for each word count that occurs, in rising order, and its total is the number
-  of patterns counted. Once a width has been read, the command prints just that width's table.
-- Working out the table always ends, and can't crash except by running out of stack or memory.
+- The mirror image of a qualifying pattern qualifies too, and has as many words, so it doesn't
+  matter which of the two is kept. Swapping top and bottom gives that same image.
+- The table has one row for each word count that occurs, in rising order, and no row of 0 patterns.
+  Each row's number is how many counted patterns have that many words.
+- The total is the number of patterns counted, and the rows add up to it.
+- Once a width has been read, the command prints that width's table and nothing else.
+- Working out the table's numbers always ends, and can only crash by running out of stack or memory.
 
-Only tested: reading the width, laying the table's cells out as text, and finishing quickly within
-the stack. The tests run every width. Widths up to 5 are compared with a model that tries every
-symmetric grid, and 6 to 9 with tables from a separately written search.
+Where the proofs stop, and only tests go on:
+- **The definitions.** The proofs take "connected" to mean that no group of white squares is sealed
+  off from the rest, and count a word by its first square. At every width, the tests compare the
+  patterns found and the table with those of a model, which walks from square to square and splits
+  lines into words.
+- **Reading the width, and laying the table out as text.** The tests compare the whole output at
+  every width, and the refusals of some bad arguments.
+- **Time and stack.** test/widest.sh runs the built program on widths 6 to 9, and gives each ten
+  seconds.
+
+The model (src/model.tests and src/stacking.tests) calls none of the program's code. It finds its
+patterns by stacking whole rows, and up to width 5 that's compared with trying every symmetric grid.
+It works out the tables in test/tables again. It also lists every grid whose only fault
+is a pocket, and the tests see each one refused.
