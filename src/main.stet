@@ -39,9 +39,14 @@ fn table_cells(width: Width) -> List<List<Text>> {
   rows
 }
 
-fn lay_out(cells: [List<Text>]) -> Text { unicode.format_table(cells, [:right, :right]).trim_end() }
+fn lay_out(cells: [List<Text>]) -> Text {
+  claim terminates
+
+  unicode.format_table(cells, [:right, :right]).trim_end()
+}
 
 fn main() -> u8 {
+  claim never panics except ["deep recursion"]
   claim cli.read<Options> called
   claim every cli.read<Options> returned options {
     result == 0 and io.printed() == "{lay_out(table_cells(options.width))}\n"
