@@ -41,6 +41,7 @@ Proved for every width, against the definition in src/definition.stet:
   Each row's number is how many counted patterns have that many words.
 - The total is the number of patterns counted, and the rows add up to it.
 - Once a width has been read, the command prints that width's table and nothing else.
+- If the arguments are refused, it prints no table, and exits with code 2.
 - Working out the table and laying it out always end.
 - The command can only crash by running out of stack or memory, or if its output can't be written.
 

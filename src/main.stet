@@ -47,10 +47,18 @@ fn lay_out(cells: [List<Text>]) -> Text {
 
 fn main() -> u8 {
   claim never panics except ["deep recursion"]
+  claim never uses Log except [cli.report]
   claim cli.read<Options> called
+
+  // A width gets its table, and no message beside it.
   claim every cli.read<Options> returned options {
-    result == 0 and io.printed() == "{lay_out(table_cells(options.width))}\n"
+    result == 0
+      and io.printed() == "{lay_out(table_cells(options.width))}\n"
+      and not cli.report called
   }
+
+  // A refusal can't be mistaken for an answer.
+  claim every cli.read<Options> failed _ { result == 2 and io.printed() == "" }
 
   options = cli.read<Options>("gridcount") catch e { return cli.report(e) }
   Console.print(lay_out(table_cells(options.width)))
