@@ -50,3 +50,18 @@ test "anything but one width from 1 to 9 is refused" with scenarios {
       == CommandResult { exit_code: 2, stderr: "gridcount: {problem} (see --help)\n" }
   })
 }
+
+test "the help says how mirror images, flips, turns and black edges count" with scenarios {
+  scenarios.run(main, autostart: false, () => {
+    expected = """
+      usage: gridcount WIDTH
+      Counts the symmetric crossword patterns of a square grid, by their number of words.
+      A pattern and its left-right mirror image count once. Diagonal flips and quarter turns count
+      separately. All-black edges are allowed, but the all-black grid isn't counted.
+        WIDTH  squares along each side
+        -h, --help
+      """
+
+    expect run_command(each("--help", "-h")) == CommandResult { stdout: "{expected}\n" }
+  })
+}
