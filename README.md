@@ -10,8 +10,8 @@ Counts the symmetric crossword patterns of a square grid, 1 to 9 squares wide, b
        10         7
     Total        10
 
-Width 9 has 17,880 patterns, and takes about a twentieth of a second. A word count that no pattern
-has gets no row, so widths 1 and 2 show only a total of 0. Any other width exits with code 2.
+Width 9 has 17,880 patterns, and takes about a tenth of a second. A word count that no pattern has
+gets no row, so widths 1 and 2 show only a total of 0. Anything but a width from 1 to 9 is refused.
 
 ## What counts
 A pattern qualifies when it looks the same after a half turn, its white squares all connect through
@@ -27,8 +27,9 @@ shared sides, and each of them is in a word of at least three letters, both acro
 
 ## The search
 It decides the squares in reading order as far as the center, each with its partner under a half
-turn, and backtracks as soon as it has made a word too short. Each finished grid is checked against
-all three conditions, with a flood fill for pockets, and is counted unless its mirror image was.
+turn. It backtracks if that square, or the one to its left or above it, is left in too short a word.
+Each finished grid is checked against all three conditions, with a flood fill for pockets, and is
+counted unless its mirror image was.
 
 ## What's proved, and what's tested
 Proved for every width, against the definition in src/definition.stet:
@@ -50,8 +51,9 @@ Where the proofs stop, and only tests go on:
   off from the rest, and count a word by its first square. At every width, the tests compare the
   patterns found and the table with those of a model, which walks from square to square and splits
   lines into words.
-- **Reading the width, and laying the table out as text.** The tests compare the whole output at
-  every width, and the refusals of some bad arguments.
+- **Reading the width, and laying the table out as text.** It isn't proved that each width from 1 to
+  9 is accepted, or that the text shows every row. The tests compare the whole output at every
+  width, the help, and the refusals of some bad arguments.
 - **Time and stack.** test/widest.sh runs the built program on widths 6 to 9, and gives each ten
   seconds.
 
