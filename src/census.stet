@@ -1,24 +1,25 @@
-// Counts the qualifying patterns of one width by their number of words.
+// Counts the qualifying patterns of one width that meet the options, by their number of words.
 import ./definition
 import ./mirrors
+import ./narrowing { Narrowing }
 import ./pattern { Pattern, Width }
 import ./search
 
 // Maps each word count that occurs to its number of patterns.
-pub fn count_by_words(width: Width) -> Map<Int, Int> {
+pub fn count_by_words(width: Width, narrowing: Narrowing) -> Map<Int, Int> {
   claim every words: Int {
     (result.get(words) else 0)
-      == counted_patterns(width).keys().count(grid => grid.word_count() == words)
+      == counted_patterns(width, narrowing).keys().count(grid => grid.word_count() == words)
   }
 
   // A word count that no pattern has is left out.
   claim every _, patterns in result { patterns > 0 }
 
   // The numbers add up to the number of patterns.
-  claim result.values().sum() == counted_patterns(width).size
+  claim result.values().sum() == counted_patterns(width, narrowing).size
 
   var counts = Map<Int, Int>()
-  grids = counted_patterns(width).keys()
+  grids = counted_patterns(width, narrowing).keys()
   for at, grid in grids {
     invariant every words: Int {
       (counts.get(words) else 0) == grids[..at].count(done => done.word_count() == words)
@@ -33,13 +34,15 @@ pub fn count_by_words(width: Width) -> Map<Int, Int> {
 }
 
 // Keeps one of each pair of mirror images. A pattern that is its own reflection is kept too.
-pub fn counted_patterns(width: Width) -> Set<Pattern> {
-  // Only qualifying patterns are counted.
-  claim every grid in result { grid.width == width and definition.qualifies(grid) }
+pub fn counted_patterns(width: Width, narrowing: Narrowing) -> Set<Pattern> {
+  // Only qualifying patterns that meet the options are counted.
+  claim every grid in result {
+    grid.width == width and definition.qualifies(grid) and definition.meets(grid, narrowing)
+  }
 
   // None is missed.
   claim every grid: Pattern {
-    if grid.width == width and definition.qualifies(grid) {
+    if grid.width == width and definition.qualifies(grid) and definition.meets(grid, narrowing) {
       result.has(grid) or result.has(grid.mirrored())
     }
   }
@@ -60,7 +63,7 @@ pub fn counted_patterns(width: Width) -> Set<Pattern> {
   var kept = Set<Pattern>()
   for grid in search.qualifying_patterns(width) {
     proof pattern.mirror_undoes_itself(grid)
-    if not kept.has(grid.mirrored()) { kept.add(grid) }
+    if narrowing.allows(grid) and not kept.has(grid.mirrored()) { kept.add(grid) }
   }
 
   kept

@@ -2,7 +2,7 @@ import ./model
 import ./pictures { Picture, pattern_of }
 
 fn times_counted(pictures: [Picture]) -> Int {
-  counted = counted_patterns(pictures[0].size)
+  counted = counted_patterns(pictures[0].size, Narrowing {})
   pictures.count(picture => counted.has(pattern_of(picture)))
 }
 
@@ -19,7 +19,9 @@ test "a quarter turn or a diagonal flip can make a different pattern" {
   expect times_counted([wide, model.flipped_diagonally(wide)]) == 2
 }
 
-test "no word fits in a grid narrower than three" { expect count_by_words(each(1, 2)).is_empty() }
+test "no word fits in a grid narrower than three" {
+  expect count_by_words(each(1, 2), Narrowing {}).is_empty()
+}
 
 test "the counts match the model" {
   width = each(1..=5)
@@ -28,5 +30,5 @@ test "the counts match the model" {
     if picture <= model.mirrored(picture) { expected.increment(model.word_lengths(picture).size) }
   }
 
-  expect count_by_words(width) == expected
+  expect count_by_words(width, Narrowing {}) == expected
 }

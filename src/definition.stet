@@ -1,5 +1,6 @@
-// SPEC.md's definition of a qualifying pattern. The claims are stated in these terms, and none of
-// this is built into the program.
+// SPEC.md's definition of a qualifying pattern, and what it takes to meet the narrowing options.
+// The claims are stated in these terms, and none of this is built into the program.
+import ./narrowing { Narrowing }
 import ./pattern { Line, Pattern }
 
 pub spec fn qualifies(grid: Pattern) -> Bool {
@@ -62,4 +63,8 @@ pub spec fn is_sealed(grid: Pattern, region: Pattern) -> Bool {
         and (not grid.is_white(row + 1, column) or region.is_white(row + 1, column) == is_inside)
     }
   }
+}
+
+pub spec fn meets(grid: Pattern, narrowing: Narrowing) -> Bool {
+  if narrowing.words is some(range) { range.low <= grid.word_count() <= range.high } else { true }
 }

@@ -1,17 +1,22 @@
 import cli
 import io
 import unicode
+import ./arguments { Range }
 import ./census
+import ./narrowing { Narrowing }
 import ./pattern { Width }
 
 // Counts the symmetric crossword patterns of a square grid, by their number of words.
 // A pattern and its left-right mirror image count once. Diagonal flips and quarter turns count
 // separately. All-black edges are allowed, but the all-black grid isn't counted.
 data Options {
-  width: Width,  // squares along each side
+  width: Width,   // squares along each side, 1 to 9
+  words: Range?,  // only patterns with N words, or with LOW to HIGH
 }
 
-Options is cli.Cli { width as "WIDTH" }
+Options is cli.Cli { width as "WIDTH", words as "--words N|LOW-HIGH" }
+
+fn Options.narrowing(self) -> Narrowing { Narrowing { words: @words } }
 
 // Lists the word counts that occur, each with its number of patterns.
 fn in_order(counts: Map<Int, Int>) -> List<MapEntry<Int, Int>> {
@@ -22,15 +27,15 @@ fn in_order(counts: Map<Int, Int>) -> List<MapEntry<Int, Int>> {
   counts.entry_list().sorted_by(each => each.key)
 }
 
-fn table_cells(width: Width) -> List<List<Text>> {
+fn table_cells(width: Width, narrowing: Narrowing) -> List<List<Text>> {
   claim never panics except ["deep recursion"]
   claim terminates
   claim result
     == [["Words", "Patterns"]]
-      + in_order(census.count_by_words(width)).map(row => ["{row.key}", "{row.value}"])
-      + [["Total", "{census.counted_patterns(width).size}"]]
+      + in_order(census.count_by_words(width, narrowing)).map(row => ["{row.key}", "{row.value}"])
+      + [["Total", "{census.counted_patterns(width, narrowing).size}"]]
 
-  counts = census.count_by_words(width)
+  counts = census.count_by_words(width, narrowing)
   var rows: List<List<Text>> = [["Words", "Patterns"]]
   for entry in in_order(counts) { rows.push(["{entry.key}", "{entry.value}"]) }
 
@@ -53,14 +58,14 @@ fn main() -> u8 {
   // A width gets its table, and no message beside it.
   claim every cli.read<Options> returned options {
     result == 0
-      and io.printed() == "{lay_out(table_cells(options.width))}\n"
+      and io.printed() == "{lay_out(table_cells(options.width, options.narrowing()))}\n"
       and not cli.report called
   }
 
   // A refusal can't be mistaken for an answer.
   claim every cli.read<Options> failed _ { result == 2 and io.printed() == "" }
 
-  options = cli.read<Options>("gridcount") catch e { return cli.report(e) }
-  Console.print(lay_out(table_cells(options.width)))
+  options = cli.read<Options>("gridcount", reject_repeats: true) catch e { return cli.report(e) }
+  Console.print(lay_out(table_cells(options.width, options.narrowing())))
   0
 }

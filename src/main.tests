@@ -51,14 +51,70 @@ test "anything but one width from 1 to 9 is refused" with scenarios {
   })
 }
 
-test "the help says how mirror images, flips, turns and black edges count" with scenarios {
+test "--words narrows the table and its total, before or after the width" with scenarios {
+  scenarios.run(main, autostart: false, () => {
+    expect run_command(each("5 --words 6-8", "--words 0-9 5")) == CommandResult {
+      stdout: "Words  Patterns\n    6         1\n    8         2\nTotal         3\n",
+    }
+  })
+}
+
+test "asking for what no pattern has gives an empty table" with scenarios {
+  scenarios.run(main, autostart: false, () => {
+    expect run_command(each("5 --words 0", "5 --words 7", "5 --words 11-1000"))
+      == CommandResult { stdout: "Words  Patterns\nTotal         0\n" }
+  })
+}
+
+// Generated options are kept near what a small grid has, so that many of them leave some patterns.
+type SmallWidth = Int where 1 <= it <= 7
+type Few = Int where 0 <= it <= 24
+data Choices { words: (Few, Few)? }
+
+fn Choices.narrowing(self) -> Narrowing {
+  Narrowing { words: @words.map(((low, more)) => Range { low, high: low + more }) }
+}
+
+fn command_line(width: Width, narrowing: Narrowing) -> Text {
+  var line = "{width}"
+  if narrowing.words is some(range) { line += " --words {range.low}-{range.high}" }
+  line
+}
+
+test "a narrowed table matches the model's" (width: SmallWidth, choices: Choices) with scenarios {
+  expected = stacking.expected_table(width, choices.narrowing())
+  scenarios.run(main, autostart: false, () => {
+    expect run_command(command_line(width, choices.narrowing()))
+      == CommandResult { stdout: expected }
+  })
+}
+
+test "a bad option is refused by name" with scenarios {
+  bad_range = "--words must be N or LOW-HIGH, in whole numbers with LOW at most HIGH"
+  (arguments, problem) = each(
+    ("7 --words 14-12", bad_range),
+    ("7 --words -3", bad_range),
+    ("7 --words ''", bad_range),
+    ("7 --words", "--words needs a value after it: N|LOW-HIGH"),
+    ("--words 14 7 --words 14", "--words was given twice"),
+  )
+
+  scenarios.run(main, autostart: false, () => {
+    expect run_command(arguments)
+      == CommandResult { exit_code: 2, stderr: "gridcount: {problem} (see --help)\n" }
+  })
+}
+
+test "the help describes each option, and how mirrors, flips, turns and edges count"
+    with scenarios {
   scenarios.run(main, autostart: false, () => {
     expected = """
-      usage: gridcount WIDTH
+      usage: gridcount [options] WIDTH
       Counts the symmetric crossword patterns of a square grid, by their number of words.
       A pattern and its left-right mirror image count once. Diagonal flips and quarter turns count
       separately. All-black edges are allowed, but the all-black grid isn't counted.
-        WIDTH  squares along each side
+        WIDTH               squares along each side, 1 to 9
+        --words N|LOW-HIGH  only patterns with N words, or with LOW to HIGH
         -h, --help
       """
 

@@ -1,4 +1,6 @@
-// A slow, plain model of SPEC.md, which works on pictures and calls none of the program's code.
+// A slow, plain model of SPEC.md and the options, which works on pictures and calls none of the
+// program's code.
+import ./narrowing { Narrowing }
 import ./pattern { Width }
 import ./pictures { Picture, draw }
 
@@ -47,6 +49,12 @@ pub fn qualifies(picture: Picture) -> Bool {
   is_symmetric(picture)
     and word_lengths(picture).all(length => length >= 3)
     and is_connected(picture)
+}
+
+pub fn meets(picture: Picture, narrowing: Narrowing) -> Bool {
+  words = word_lengths(picture).size
+  if narrowing.words is some(range) and (words < range.low or words > range.high) { return false }
+  true
 }
 
 // Tries every way to fill the first half of the squares, with the second half as its reverse.

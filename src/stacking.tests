@@ -1,14 +1,15 @@
 // A second search, which takes the model in model.tests up to the widest grid. The program decides
 // one square at a time, and this stacks whole rows of text. It calls none of the program's code.
 import ./model
+import ./narrowing { Narrowing }
 import ./pattern { Width }
 import ./pictures { Picture }
 
 // The table that the command should print. Of two mirror images, it counts the one that sorts
 // first.
-pub fn expected_table(width: Width) -> Text {
+pub fn expected_table(width: Width, narrowing: Narrowing = Narrowing {}) -> Text {
   word_counts = qualifying_pictures(width)
-    .filter(picture => picture <= model.mirrored(picture))
+    .filter(picture => picture <= model.mirrored(picture) and model.meets(picture, narrowing))
     .map(picture => model.word_lengths(picture).size)
 
   var lines = table_line("Words", "Patterns")

@@ -1,0 +1,19 @@
+const huge = "99999999999999999999999"
+
+test "a range is one number, or two with a dash between them" {
+  expect Range.read("26-30") == Range { low: 26, high: 30 }
+  expect Range.read("9-10") == Range { low: 9, high: 10 }
+  expect Range.read(each("8", "8-8", "008-8", "8-008")) == Range { low: 8, high: 8 }
+  expect Range.read("0") == Range { low: 0, high: 0 }
+}
+
+test "anything else isn't a range" {
+  text = each("", "-", "8-", "-8", "10-9", "1-2-3", "1--2", "+8", "8-+9", "8.0", "8 - 9", "x", "８")
+  expect Range.read(text) is none
+}
+
+test "a range's ends may be huge, and still have to be in order" {
+  expect Range.read("8-{huge}") == Range { low: 8, high: Size.largest() }
+  expect Range.read(each("{huge}", "{huge}8-{huge}9", "00{huge}-{huge}")) is not none
+  expect Range.read(each("{huge}-8", "{huge}9-{huge}8", "1{huge}-00{huge}")) is none
+}
