@@ -1,5 +1,15 @@
 // The forms that the options' values take on the command line.
 
+// A whole number, 0 or more.
+pub data Whole { value: Size }
+
+pub Whole is Shown, FromText {
+  misfit = "must be a whole number, 0 or more"
+
+  fn text(self) -> Text { "{@value}" }
+  fn read(text: Str) -> Whole? { Whole { value: try whole_number(text) } }
+}
+
 // The numbers from `low` to `high`, with both ends included.
 pub data Range { low: Size, high: Size } where low <= high
 

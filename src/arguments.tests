@@ -17,3 +17,9 @@ test "a range's ends may be huge, and still have to be in order" {
   expect Range.read(each("{huge}", "{huge}8-{huge}9", "00{huge}-{huge}")) is not none
   expect Range.read(each("{huge}-8", "{huge}9-{huge}8", "1{huge}-00{huge}")) is none
 }
+
+test "a whole number is digits alone, however many" {
+  (text, value) = each(("0", 0), ("14", 14), ("014", 14), (huge, Size.largest()))
+  expect Whole.read(text) == Whole { value }
+  expect Whole.read(each("", "-1", "-0", "+1", "1.0", "1e3", "1_000", " 1", "1-2")) is none
+}

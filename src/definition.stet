@@ -66,5 +66,15 @@ pub spec fn is_sealed(grid: Pattern, region: Pattern) -> Bool {
 }
 
 pub spec fn meets(grid: Pattern, narrowing: Narrowing) -> Bool {
-  if narrowing.words is some(range) { range.low <= grid.word_count() <= range.high } else { true }
+  (narrowing.words is not some(range) or range.low <= grid.word_count() <= range.high)
+    and (narrowing.max_black is not some(most) or grid.black_count() <= most)
+    and (not narrowing.full_size or is_full_size(grid))
+}
+
+// None of the four edges is all black.
+pub spec fn is_full_size(grid: Pattern) -> Bool {
+  (any column: Line { grid.is_white(0, column) })
+    and (any column: Line { grid.is_white(grid.width - 1, column) })
+    and (any row: Line { grid.is_white(row, 0) })
+    and (any row: Line { grid.is_white(row, grid.width - 1) })
 }

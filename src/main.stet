@@ -1,7 +1,7 @@
 import cli
 import io
 import unicode
-import ./arguments { Range }
+import ./arguments { Range, Whole }
 import ./census
 import ./narrowing { Narrowing }
 import ./pattern { Width }
@@ -10,13 +10,35 @@ import ./pattern { Width }
 // A pattern and its left-right mirror image count once. Diagonal flips and quarter turns count
 // separately. All-black edges are allowed, but the all-black grid isn't counted.
 data Options {
-  width: Width,   // squares along each side, 1 to 9
-  words: Range?,  // only patterns with N words, or with LOW to HIGH
+  width: Width,       // squares along each side, 1 to 9
+  words: Range?,      // only patterns with N words, or with LOW to HIGH
+  max_black: Whole?,  // only patterns with at most N black squares
+  full_size: Bool,    // only patterns with no all-black edge
 }
 
-Options is cli.Cli { width as "WIDTH", words as "--words N|LOW-HIGH" }
+Options is cli.Cli {
+  width as "WIDTH", words as "--words N|LOW-HIGH", max_black as "--max-black N"
+}
 
-fn Options.narrowing(self) -> Narrowing { Narrowing { words: @words } }
+const flags: [Literal] = ["--full-size"]
+
+fn Options.narrowing(self) -> Narrowing {
+  Narrowing { words: @words, max_black: @max_black?.value, full_size: @full_size }
+}
+
+fn read_options() -> Options {
+  options = cli.read<Options>("gridcount", reject_repeats: true)
+
+  // `reject_repeats` only covers the options that take a value. By now, an argument that looks
+  // like a flag is one, since it would have been refused as a value or a width.
+  for flag in flags {
+    if Env.args().count(argument => argument == flag) > 1 {
+      fail cli.invalid("gridcount", "{flag} was given twice")
+    }
+  }
+
+  options
+}
 
 // Lists the word counts that occur, each with its number of patterns.
 fn in_order(counts: Map<Int, Int>) -> List<MapEntry<Int, Int>> {
@@ -53,19 +75,19 @@ fn lay_out(cells: [List<Text>]) -> Text {
 fn main() -> u8 {
   claim never panics except ["deep recursion"]
   claim never uses Log except [cli.report]
-  claim cli.read<Options> called
+  claim read_options called
 
   // A width gets its table, and no message beside it.
-  claim every cli.read<Options> returned options {
+  claim every read_options returned options {
     result == 0
       and io.printed() == "{lay_out(table_cells(options.width, options.narrowing()))}\n"
       and not cli.report called
   }
 
   // A refusal can't be mistaken for an answer.
-  claim every cli.read<Options> failed _ { result == 2 and io.printed() == "" }
+  claim every read_options failed _ { result == 2 and io.printed() == "" }
 
-  options = cli.read<Options>("gridcount", reject_repeats: true) catch e { return cli.report(e) }
+  options = read_options() catch e { return cli.report(e) }
   Console.print(lay_out(table_cells(options.width, options.narrowing())))
   0
 }

@@ -59,6 +59,22 @@ test "--words narrows the table and its total, before or after the width" with s
   })
 }
 
+test "--full-size leaves out the patterns with an all-black edge" with scenarios {
+  scenarios.run(main, autostart: false, () => {
+    expected = """
+      Words  Patterns
+         14       100
+         16        60
+         18         3
+         20         2
+         22         1
+      Total       166
+      """
+
+    expect run_command("--full-size 7") == CommandResult { stdout: "{expected}\n" }
+  })
+}
+
 test "asking for what no pattern has gives an empty table" with scenarios {
   scenarios.run(main, autostart: false, () => {
     expect run_command(each("5 --words 0", "5 --words 7", "5 --words 11-1000"))
@@ -69,15 +85,21 @@ test "asking for what no pattern has gives an empty table" with scenarios {
 // Generated options are kept near what a small grid has, so that many of them leave some patterns.
 type SmallWidth = Int where 1 <= it <= 7
 type Few = Int where 0 <= it <= 24
-data Choices { words: (Few, Few)? }
+data Choices { words: (Few, Few)?, max_black: Few?, full_size: Bool }
 
 fn Choices.narrowing(self) -> Narrowing {
-  Narrowing { words: @words.map(((low, more)) => Range { low, high: low + more }) }
+  Narrowing {
+    words: @words.map(((low, more)) => Range { low, high: low + more }),
+    max_black: @max_black,
+    full_size: @full_size,
+  }
 }
 
 fn command_line(width: Width, narrowing: Narrowing) -> Text {
   var line = "{width}"
   if narrowing.words is some(range) { line += " --words {range.low}-{range.high}" }
+  if narrowing.max_black is some(most) { line += " --max-black {most}" }
+  if narrowing.full_size { line += " --full-size" }
   line
 }
 
@@ -97,6 +119,11 @@ test "a bad option is refused by name" with scenarios {
     ("7 --words ''", bad_range),
     ("7 --words", "--words needs a value after it: N|LOW-HIGH"),
     ("--words 14 7 --words 14", "--words was given twice"),
+    ("7 --max-black -1", "--max-black must be a whole number, 0 or more"),
+    ("7 --max-black", "--max-black needs a value after it: N"),
+    ("7 --max-black 4 --max-black 6", "--max-black was given twice"),
+    ("7 --full-size --full-size", "--full-size was given twice"),
+    ("7 --full-size=yes", "--full-size doesn't take a value"),
   )
 
   scenarios.run(main, autostart: false, () => {
@@ -115,6 +142,8 @@ test "the help describes each option, and how mirrors, flips, turns and edges co
       separately. All-black edges are allowed, but the all-black grid isn't counted.
         WIDTH               squares along each side, 1 to 9
         --words N|LOW-HIGH  only patterns with N words, or with LOW to HIGH
+        --max-black N       only patterns with at most N black squares
+        --full-size         only patterns with no all-black edge
         -h, --help
       """
 

@@ -51,9 +51,19 @@ pub fn qualifies(picture: Picture) -> Bool {
     and is_connected(picture)
 }
 
+pub fn black_squares(picture: Picture) -> Int { picture.join("").count("#") }
+
+fn has_black_edge(picture: Picture) -> Bool {
+  [picture, flipped_diagonally(picture)].any(lines => {
+    not lines[0].has('.') or not lines[lines.size - 1].has('.')
+  })
+}
+
 pub fn meets(picture: Picture, narrowing: Narrowing) -> Bool {
   words = word_lengths(picture).size
   if narrowing.words is some(range) and (words < range.low or words > range.high) { return false }
+  if narrowing.max_black is some(most) and black_squares(picture) > most { return false }
+  if narrowing.full_size and has_black_edge(picture) { return false }
   true
 }
 

@@ -1,14 +1,35 @@
 // Decides whether one pattern meets the narrowing options.
 import ./arguments { Range }
 import ./definition
-import ./pattern { Pattern }
+import ./pattern { Line, Pattern, max_width }
 
 // An option that wasn't given rules nothing out.
-pub data Narrowing { words: Range? = none }
+pub data Narrowing { words: Range? = none, max_black: Size? = none, full_size: Bool = false }
 
 pub fn Narrowing.allows(self, grid: Pattern) -> Bool {
   claim result == definition.meets(grid, self)
 
   if @words is some(range) and not (range.low <= grid.word_count() <= range.high) { return false }
+  if @max_black is some(most) and grid.black_count() > most { return false }
+  if @full_size and not is_full_size(grid) { return false }
   true
+}
+
+fn is_full_size(grid: Pattern) -> Bool {
+  claim result == definition.is_full_size(grid)
+
+  last = grid.width - 1
+  has_white(at => grid.is_white(0, at))
+    and has_white(at => grid.is_white(last, at))
+    and has_white(at => grid.is_white(at, 0))
+    and has_white(at => grid.is_white(at, last))
+}
+
+// `is_white` describes the squares along one edge.
+fn has_white(is_white: fn(Line) -> Bool) -> Bool {
+  for at in 0..max_width {
+    if is_white(at) { return true }
+  }
+
+  false
 }

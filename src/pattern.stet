@@ -103,3 +103,23 @@ pub spec fn words_starting_at(grid: Pattern, row: Int, column: Int) -> Int {
   starts_down = grid.is_white(row, column) and not grid.is_white(row - 1, column)
   Int(starts_across) + Int(starts_down)
 }
+
+pub fn Pattern.black_count(self) -> Size {
+  claim result == range_list(0, @width).sum(row => black_squares_in(self, row, @width))
+
+  var black = 0
+  for row in 0..@width {
+    spec black_above = black
+    for column in 0..@width {
+      invariant black == black_above + black_squares_in(self, row, column)
+
+      if not @is_white(row, column) { black += 1 }
+    }
+  }
+
+  black
+}
+
+pub spec fn black_squares_in(grid: Pattern, row: Int, columns: Int) -> Int {
+  range_list(0, columns).count(column => not grid.is_white(row, column))
+}

@@ -26,3 +26,11 @@ test "mirrors and word counts match the model" (width: Width, black: List<(Line,
   expect drawn.word_count() == model.word_lengths(picture).size
   expect drawn.mirrored().word_count() == drawn.word_count()
 }
+
+test "black squares are counted up to the edge, and no further" (
+  width: Width,
+  black: List<(Line, Line)>,
+) {
+  picture = with_black_squares(width, black)
+  expect pattern_of(picture).black_count() == model.black_squares(picture)
+}
