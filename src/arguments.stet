@@ -1,4 +1,5 @@
 // The forms that the options' values take on the command line.
+import ./pattern { max_width }
 
 // A whole number, 0 or more.
 pub data Whole { value: Size }
@@ -27,6 +28,25 @@ pub Range is Shown, FromText {
     // Two huge numbers are read as the same one, so it takes their digits to tell which is larger.
     if low > high or is_larger(first, last) { return none }
     Range { low, high }
+  }
+}
+
+pub type Length = Int where 3 <= it <= max_width
+
+// Maps each word length that was given to the number of times that it was.
+pub data Lengths { times: Map<Length, Int> }
+
+pub Lengths is Shown, FromText {
+  misfit = "must be lengths from 3 to 9, separated by commas alone"
+
+  fn text(self) -> Text {
+    @times.entry_list().flat_map(each => List.filled(each.value, "{each.key}")).join(",")
+  }
+
+  fn read(text: Str) -> Lengths? {
+    var times = Map<Length, Int>()
+    for digits in text.split(',') { times.increment(try Length.of(try whole_number(digits))) }
+    Lengths { times }
   }
 }
 

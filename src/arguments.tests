@@ -23,3 +23,20 @@ test "a whole number is digits alone, however many" {
   expect Whole.read(text) == Whole { value }
   expect Whole.read(each("", "-1", "-0", "+1", "1.0", "1e3", "1_000", " 1", "1-2")) is none
 }
+
+test "lengths come in any order, and each repeat is kept" {
+  expect Lengths.read(each("9,7,7", "7,9,7", "7,07,9"))
+    == Lengths { times: Map.of_pairs([(9, 1), (7, 2)]) }
+  expect Lengths.read("3") == Lengths { times: Map.of_pairs([(3, 1)]) }
+}
+
+test "anything but lengths from 3 to 9 with commas between them is refused" {
+  text = each("", ",", "9,", ",9", "9,,7", "9, 7", "9 7", "2", "10", "9,0", "+7", "3-5", huge)
+  expect Lengths.read(text) is none
+}
+
+test "each form reads back what it prints" {
+  expect Whole.read("14").map(whole => "{whole}") == "14"
+  expect Range.read("26-30").map(range => "{range}") == "26-30"
+  expect Lengths.read("9,7,7").map(lengths => "{lengths}") == "9,7,7"
+}

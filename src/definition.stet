@@ -1,5 +1,6 @@
 // SPEC.md's definition of a qualifying pattern, and what it takes to meet the narrowing options.
 // The claims are stated in these terms, and none of this is built into the program.
+import ./arguments { Lengths }
 import ./narrowing { Narrowing }
 import ./pattern { Line, Pattern }
 
@@ -69,6 +70,12 @@ pub spec fn meets(grid: Pattern, narrowing: Narrowing) -> Bool {
   (narrowing.words is not some(range) or range.low <= grid.word_count() <= range.high)
     and (narrowing.max_black is not some(most) or grid.black_count() <= most)
     and (not narrowing.full_size or is_full_size(grid))
+    and (narrowing.across is not some(lengths) or has_across_words(grid, lengths))
+}
+
+// A length that was given twice takes two words.
+pub spec fn has_across_words(grid: Pattern, lengths: Lengths) -> Bool {
+  every length, times in lengths.times { grid.across_count(length) >= times }
 }
 
 // None of the four edges is all black.

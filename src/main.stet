@@ -1,7 +1,7 @@
 import cli
 import io
 import unicode
-import ./arguments { Range, Whole }
+import ./arguments { Lengths, Range, Whole }
 import ./census
 import ./narrowing { Narrowing }
 import ./pattern { Width }
@@ -14,16 +14,20 @@ data Options {
   words: Range?,      // only patterns with N words, or with LOW to HIGH
   max_black: Whole?,  // only patterns with at most N black squares
   full_size: Bool,    // only patterns with no all-black edge
+  across: Lengths?,   // only patterns with a separate across word of each length, as in 9,7,7
 }
 
 Options is cli.Cli {
-  width as "WIDTH", words as "--words N|LOW-HIGH", max_black as "--max-black N"
+  width as "WIDTH",
+  words as "--words N|LOW-HIGH",
+  max_black as "--max-black N",
+  across as "--across LENGTHS"
 }
 
 const flags: [Literal] = ["--full-size"]
 
 fn Options.narrowing(self) -> Narrowing {
-  Narrowing { words: @words, max_black: @max_black?.value, full_size: @full_size }
+  Narrowing { words: @words, max_black: @max_black?.value, full_size: @full_size, across: @across }
 }
 
 fn read_options() -> Options {

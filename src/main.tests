@@ -1,4 +1,5 @@
 import server/scenarios { CommandResult, run_command }
+import ./arguments { Length }
 import ./stacking
 
 test "the table lists word counts in order, and then the total" with scenarios {
@@ -75,9 +76,23 @@ test "--full-size leaves out the patterns with an all-black edge" with scenarios
   })
 }
 
+test "the options combine" with scenarios {
+  scenarios.run(main, autostart: false, () => {
+    expected = """
+      Words  Patterns
+         26       133
+         28        61
+      Total       194
+      """
+
+    expect run_command("9 --across 9,7,7 --words 26-30 --max-black 14")
+      == CommandResult { stdout: "{expected}\n" }
+  })
+}
+
 test "asking for what no pattern has gives an empty table" with scenarios {
   scenarios.run(main, autostart: false, () => {
-    expect run_command(each("5 --words 0", "5 --words 7", "5 --words 11-1000"))
+    expect run_command(each("5 --words 0", "5 --words 7", "5 --words 11-1000", "5 --across 6"))
       == CommandResult { stdout: "Words  Patterns\nTotal         0\n" }
   })
 }
@@ -85,13 +100,17 @@ test "asking for what no pattern has gives an empty table" with scenarios {
 // Generated options are kept near what a small grid has, so that many of them leave some patterns.
 type SmallWidth = Int where 1 <= it <= 7
 type Few = Int where 0 <= it <= 24
-data Choices { words: (Few, Few)?, max_black: Few?, full_size: Bool }
+type FewLengths = List<Length> where it.size <= 3
+data Choices { words: (Few, Few)?, max_black: Few?, full_size: Bool, across: FewLengths }
 
 fn Choices.narrowing(self) -> Narrowing {
+  var times = Map<Length, Int>()
+  for length in @across { times.increment(length) }
   Narrowing {
     words: @words.map(((low, more)) => Range { low, high: low + more }),
     max_black: @max_black,
     full_size: @full_size,
+    across: if times.is_empty() { none } else { Lengths { times } },
   }
 }
 
@@ -100,6 +119,7 @@ fn command_line(width: Width, narrowing: Narrowing) -> Text {
   if narrowing.words is some(range) { line += " --words {range.low}-{range.high}" }
   if narrowing.max_black is some(most) { line += " --max-black {most}" }
   if narrowing.full_size { line += " --full-size" }
+  if narrowing.across is some(lengths) { line += " --across {lengths}" }
   line
 }
 
@@ -124,6 +144,12 @@ test "a bad option is refused by name" with scenarios {
     ("7 --max-black 4 --max-black 6", "--max-black was given twice"),
     ("7 --full-size --full-size", "--full-size was given twice"),
     ("7 --full-size=yes", "--full-size doesn't take a value"),
+    ("7 --across 7,2", "--across must be lengths from 3 to 9, separated by commas alone"),
+    (
+      "7 --across --full-size",
+      "--across needs a value after it, and a value that starts with a dash has to be joined to it",
+    ),
+    ("7 --across 7 --across 3", "--across was given twice"),
   )
 
   scenarios.run(main, autostart: false, () => {
@@ -144,6 +170,7 @@ test "the help describes each option, and how mirrors, flips, turns and edges co
         --words N|LOW-HIGH  only patterns with N words, or with LOW to HIGH
         --max-black N       only patterns with at most N black squares
         --full-size         only patterns with no all-black edge
+        --across LENGTHS    only patterns with a separate across word of each length, as in 9,7,7
         -h, --help
       """
 

@@ -13,8 +13,11 @@ pub fn flipped_diagonally(picture: Picture) -> Picture {
 }
 
 pub fn word_lengths(picture: Picture) -> List<Int> {
-  lines = picture + flipped_diagonally(picture)
-  lines.flat_map(line => line.split('#').map(run => run.size)).filter(length => length > 0)
+  across_lengths(picture) + across_lengths(flipped_diagonally(picture))
+}
+
+pub fn across_lengths(picture: Picture) -> List<Int> {
+  picture.flat_map(line => line.split('#').map(run => run.size)).filter(length => length > 0)
 }
 
 pub fn is_symmetric(picture: Picture) -> Bool {
@@ -64,6 +67,14 @@ pub fn meets(picture: Picture, narrowing: Narrowing) -> Bool {
   if narrowing.words is some(range) and (words < range.low or words > range.high) { return false }
   if narrowing.max_black is some(most) and black_squares(picture) > most { return false }
   if narrowing.full_size and has_black_edge(picture) { return false }
+
+  // Each length that was asked for uses up one across word.
+  lengths = narrowing.across else return true
+  var unused = across_lengths(picture)
+  for length, times in lengths.times {
+    for _ in 0..times { _ = unused.remove(unused.find(length) else return false) }
+  }
+
   true
 }
 

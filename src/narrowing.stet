@@ -1,10 +1,15 @@
 // Decides whether one pattern meets the narrowing options.
-import ./arguments { Range }
+import ./arguments { Lengths, Range }
 import ./definition
 import ./pattern { Line, Pattern, max_width }
 
 // An option that wasn't given rules nothing out.
-pub data Narrowing { words: Range? = none, max_black: Size? = none, full_size: Bool = false }
+pub data Narrowing {
+  words: Range? = none,
+  max_black: Size? = none,
+  full_size: Bool = false,
+  across: Lengths? = none,
+}
 
 pub fn Narrowing.allows(self, grid: Pattern) -> Bool {
   claim result == definition.meets(grid, self)
@@ -12,7 +17,12 @@ pub fn Narrowing.allows(self, grid: Pattern) -> Bool {
   if @words is some(range) and not (range.low <= grid.word_count() <= range.high) { return false }
   if @max_black is some(most) and grid.black_count() > most { return false }
   if @full_size and not is_full_size(grid) { return false }
+  if @across is some(lengths) and not has_across_words(grid, lengths) { return false }
   true
+}
+
+fn has_across_words(grid: Pattern, lengths: Lengths) -> Bool {
+  lengths.times.all((length, times) => grid.across_count(length) >= times)
 }
 
 fn is_full_size(grid: Pattern) -> Bool {

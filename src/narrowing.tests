@@ -20,3 +20,13 @@ test "a full-size pattern has a white square on each edge" {
 
   expect not full_size.allows(pattern_of(one_black_edge))
 }
+
+test "each length takes an across word of its own, of exactly that length" {
+  // The across words have 3, 5, 5, 5 and 3 letters, and the down words 4, 4, 5, 4 and 4.
+  grid = pattern_of(["...##", ".....", ".....", ".....", "##..."])
+  (text, is_allowed) =
+    each(("3", true), ("5,3,5,3,5", true), ("3,3,3", false), ("4", false), ("5,6", false))
+
+  lengths = Lengths.read(text) else panic("the lengths are well formed")
+  expect Narrowing { across: lengths }.allows(grid) == is_allowed
+}

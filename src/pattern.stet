@@ -123,3 +123,42 @@ pub fn Pattern.black_count(self) -> Size {
 pub spec fn black_squares_in(grid: Pattern, row: Int, columns: Int) -> Int {
   range_list(0, columns).count(column => not grid.is_white(row, column))
 }
+
+// Counts the across words of exactly this many letters, by their first squares.
+pub fn Pattern.across_count(self, length: Width) -> Size {
+  claim result == range_list(0, @width).sum(row => across_words_in(self, length, row, @width))
+
+  var words = 0
+  for row in 0..@width {
+    spec words_above = words
+    for column in 0..@width {
+      invariant words == words_above + across_words_in(self, length, row, column)
+
+      if @starts_across_word(length, row, column) { words += 1 }
+    }
+  }
+
+  words
+}
+
+fn Pattern.starts_across_word(self, length: Width, row: Line, column: Line) -> Bool {
+  claim result == is_across_word(self, length, row, column)
+
+  if @is_white(row, column - 1) or @is_white(row, column + length) { return false }
+  for at in column..column + length {
+    if not @is_white(row, at) { return false }
+  }
+
+  true
+}
+
+pub spec fn across_words_in(grid: Pattern, length: Int, row: Int, columns: Int) -> Int {
+  range_list(0, columns).count(column => is_across_word(grid, length, row, column))
+}
+
+// The squares from `first` on are white for just this length, with black or the edge at each end.
+pub spec fn is_across_word(grid: Pattern, length: Int, row: Int, first: Int) -> Bool {
+  not grid.is_white(row, first - 1)
+    and not grid.is_white(row, first + length)
+    and every column in first..first + length { grid.is_white(row, column) }
+}

@@ -34,3 +34,11 @@ test "black squares are counted up to the edge, and no further" (
   picture = with_black_squares(width, black)
   expect pattern_of(picture).black_count() == model.black_squares(picture)
 }
+
+test "across words of each length match the model" (width: Width, black: List<(Line, Line)>) {
+  picture = with_black_squares(width, black)
+  for length in 1..=max_width {
+    expect pattern_of(picture).across_count(length)
+      == model.across_lengths(picture).count(each => each == length)
+  }
+}
