@@ -33,7 +33,7 @@ pub fn count_by_words(width: Width, narrowing: Narrowing) -> Map<Int, Int> {
   counts
 }
 
-// Keeps one of each pair of mirror images. A pattern that is its own reflection is kept too.
+// Keeps the whiter of each pair of mirror images. A pattern that is its own reflection is kept too.
 pub fn counted_patterns(width: Width, narrowing: Narrowing) -> Set<Pattern> {
   // Only qualifying patterns that meet the options are counted.
   claim every grid in result {
@@ -60,10 +60,15 @@ pub fn counted_patterns(width: Width, narrowing: Narrowing) -> Set<Pattern> {
     if result.has(grid.mirrored()) { grid.mirrored() == grid }
   }
 
+  // The one that's kept is the whiter.
+  claim every grid in result {
+    grid.mirrored() == grid or definition.is_whiter(grid, grid.mirrored())
+  }
+
   var kept = Set<Pattern>()
   for grid in search.qualifying_patterns(width) {
     proof pattern.mirror_undoes_itself(grid)
-    if narrowing.allows(grid) and not kept.has(grid.mirrored()) { kept.add(grid) }
+    if grid.shading() <= grid.mirrored().shading() and narrowing.allows(grid) { kept.add(grid) }
   }
 
   kept

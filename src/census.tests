@@ -10,6 +10,13 @@ test "a pattern and its mirror image count once together" {
   expect times_counted([["#...", "....", "....", "...#"], ["...#", "....", "....", "#..."]]) == 1
 }
 
+test "the whiter of two mirror images is the one that's kept" {
+  expect times_counted([["...#", "....", "....", "#..."]]) == 1
+
+  // These first differ in the second row.
+  expect times_counted([["#....#", ".....#", "......", "......", "#.....", "#....#"]]) == 1
+}
+
 test "a pattern that is its own reflection counts once" {
   expect times_counted([["#...#", ".....", ".....", ".....", "#...#"]]) == 1
 }

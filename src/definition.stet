@@ -85,3 +85,12 @@ pub spec fn is_full_size(grid: Pattern) -> Bool {
     and (any row: Line { grid.is_white(row, 0) })
     and (any row: Line { grid.is_white(row, grid.width - 1) })
 }
+
+// At the first square where the two differ, in reading order, `grid` is white.
+pub spec fn is_whiter(grid: Pattern, other: Pattern) -> Bool {
+  any row: Line, column: Line {
+    grid.is_white(row, column) and not other.is_white(row, column) and every r: Line, c: Line {
+      if r < row or (r == row and c < column) { grid.is_white(r, c) == other.is_white(r, c) }
+    }
+  }
+}

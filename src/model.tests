@@ -54,6 +54,16 @@ pub fn qualifies(picture: Picture) -> Bool {
     and is_connected(picture)
 }
 
+pub fn is_whiter(picture: Picture, other: Picture) -> Bool {
+  for row, squares in picture {
+    for column, square in squares.bytes {
+      if square != other[row][column] { return square == '.' }
+    }
+  }
+
+  false
+}
+
 pub fn black_squares(picture: Picture) -> Int { picture.join("").count("#") }
 
 fn has_black_edge(picture: Picture) -> Bool {

@@ -1,4 +1,5 @@
 // A square grid of black and white squares.
+import arrays
 
 pub const max_width = 9
 
@@ -72,6 +73,14 @@ pub fn Pattern.mirrored(self) -> Pattern {
 }
 
 pub proof fn mirror_undoes_itself(grid: Pattern) { claim grid.mirrored().mirrored() == grid }
+
+// Is true for each black square. Shadings compare in reading order, with false before true, so the
+// whiter of two patterns has the lesser one.
+pub fn Pattern.shading(self) -> [[Bool; max_width]; max_width] {
+  claim every row: Line, column: Line { result[row][column] == not @is_white(row, column) }
+
+  arrays.map(@white, row => arrays.map(row, is_white => not is_white))
+}
 
 // Counts the unbroken runs of white squares, across and down, by their first squares.
 pub fn Pattern.word_count(self) -> Size {
