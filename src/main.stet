@@ -3,6 +3,7 @@ import io
 import unicode
 import ./arguments { Lengths, Range, Whole }
 import ./census
+import ./listing
 import ./narrowing { Narrowing }
 import ./pattern { Width }
 
@@ -15,6 +16,7 @@ data Options {
   max_black: Whole?,  // only patterns with at most N black squares
   full_size: Bool,    // only patterns with no all-black edge
   across: Lengths?,   // only patterns with a separate across word of each length, as in 9,7,7
+  list: Bool,         // draw the patterns in place of the table, fewest black squares first
 }
 
 Options is cli.Cli {
@@ -24,7 +26,7 @@ Options is cli.Cli {
   across as "--across LENGTHS"
 }
 
-const flags: [Literal] = ["--full-size"]
+const flags: [Literal] = ["--full-size", "--list"]
 
 fn Options.narrowing(self) -> Narrowing {
   Narrowing { words: @words, max_black: @max_black?.value, full_size: @full_size, across: @across }
@@ -76,15 +78,28 @@ fn lay_out(cells: [List<Text>]) -> Text {
   unicode.format_table(cells, [:right, :right]).trim_end()
 }
 
+fn answer(options: Options) -> Text {
+  if options.list {
+    listing.list_text(options.width, options.narrowing())
+  } else {
+    lay_out(table_cells(options.width, options.narrowing()))
+  }
+}
+
 fn main() -> u8 {
   claim never panics except ["deep recursion"]
   claim never uses Log except [cli.report]
   claim read_options called
 
-  // A width gets its table, and no message beside it.
+  // A width gets its table or its list, and no message beside it.
   claim every read_options returned options {
     result == 0
-      and io.printed() == "{lay_out(table_cells(options.width, options.narrowing()))}\n"
+      and io.printed()
+        == if options.list {
+          "{listing.list_text(options.width, options.narrowing())}\n"
+        } else {
+          "{lay_out(table_cells(options.width, options.narrowing()))}\n"
+        }
       and not cli.report called
   }
 
@@ -92,6 +107,6 @@ fn main() -> u8 {
   claim every read_options failed _ { result == 2 and io.printed() == "" }
 
   options = read_options() catch e { return cli.report(e) }
-  Console.print(lay_out(table_cells(options.width, options.narrowing())))
+  Console.print(answer(options))
   0
 }

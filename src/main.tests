@@ -97,6 +97,40 @@ test "asking for what no pattern has gives an empty table" with scenarios {
   })
 }
 
+test "--list draws each pattern under its heading, in order" with scenarios {
+  scenarios.run(main, autostart: false, () => {
+    entries = [
+      "10 words, 0 black\n.....\n.....\n.....\n.....\n.....\n\n",
+      "10 words, 2 black\n....#\n.....\n.....\n.....\n#....\n\n",
+      "10 words, 4 black\n....#\n....#\n.....\n#....\n#....\n\n",
+      "10 words, 4 black\n...##\n.....\n.....\n.....\n##...\n\n",
+      "10 words, 4 black\n#...#\n.....\n.....\n.....\n#...#\n\n",
+      "10 words, 6 black\n...##\n....#\n.....\n#....\n##...\n\n",
+      "10 words, 8 black\n...##\n...##\n.....\n##...\n##...\n\n",
+      "8 words, 10 black\n#...#\n#...#\n#...#\n#...#\n#...#\n\n",
+      "8 words, 10 black\n#####\n.....\n.....\n.....\n#####\n\n",
+      "6 words, 16 black\n#####\n#...#\n#...#\n#...#\n#####\n\n",
+    ]
+
+    expect run_command("5 --list") == CommandResult { stdout: "{entries.join("")}Shown 10 of 10\n" }
+  })
+}
+
+test "an empty list is only its last line" with scenarios {
+  scenarios.run(main, autostart: false, () => {
+    expect run_command(each("5 --list --across 6", "--list 1", "3 --list --words 0"))
+      == CommandResult { stdout: "Shown 0 of 0\n" }
+  })
+}
+
+test "each width prints the list that stacking rows gives" with scenarios {
+  width = each(1..=9)
+  expected = stacking.expected_list(width)
+  scenarios.run(main, autostart: false, () => {
+    expect run_command("{width} --list") == CommandResult { stdout: expected }
+  })
+}
+
 // Generated options are kept near what a small grid has, so that many of them leave some patterns.
 type SmallWidth = Int where 1 <= it <= 7
 type Few = Int where 0 <= it <= 24
@@ -123,11 +157,14 @@ fn command_line(width: Width, narrowing: Narrowing) -> Text {
   line
 }
 
-test "a narrowed table matches the model's" (width: SmallWidth, choices: Choices) with scenarios {
-  expected = stacking.expected_table(width, choices.narrowing())
+test "a narrowed table and list match the model's" (width: SmallWidth, choices: Choices)
+    with scenarios {
+  narrowing = choices.narrowing()
+  line = command_line(width, narrowing)
   scenarios.run(main, autostart: false, () => {
-    expect run_command(command_line(width, choices.narrowing()))
-      == CommandResult { stdout: expected }
+    expect run_command(line) == CommandResult { stdout: stacking.expected_table(width, narrowing) }
+    expect run_command("--list {line}")
+      == CommandResult { stdout: stacking.expected_list(width, narrowing) }
   })
 }
 
@@ -150,6 +187,7 @@ test "a bad option is refused by name" with scenarios {
       "--across needs a value after it, and a value that starts with a dash has to be joined to it",
     ),
     ("7 --across 7 --across 3", "--across was given twice"),
+    ("--list 7 --list", "--list was given twice"),
   )
 
   scenarios.run(main, autostart: false, () => {
@@ -171,6 +209,7 @@ test "the help describes each option, and how mirrors, flips, turns and edges co
         --max-black N       only patterns with at most N black squares
         --full-size         only patterns with no all-black edge
         --across LENGTHS    only patterns with a separate across word of each length, as in 9,7,7
+        --list              draw the patterns in place of the table, fewest black squares first
         -h, --help
       """
 

@@ -25,6 +25,27 @@ fn table_line(words: Str, patterns: Str) -> Text {
   "{words.pad_start(5)}  {patterns.pad_start(8)}\n"
 }
 
+// The list that the command should print.
+pub fn expected_list(width: Width, narrowing: Narrowing = Narrowing {}) -> Text {
+  var pictures = qualifying_pictures(width).filter(picture => {
+    not model.is_whiter(model.mirrored(picture), picture) and model.meets(picture, narrowing)
+  })
+
+  // Sorts are stable, so the last one decides, and the earlier ones break its ties.
+  pictures.sort_with((a, b) => model.is_whiter(a, b))
+  pictures.sort_by(picture => model.word_lengths(picture).size)
+  pictures.sort_by(picture => model.black_squares(picture))
+
+  var lines = ""
+  for picture in pictures {
+    lines += "{model.word_lengths(picture).size} words, {model.black_squares(picture)} black\n"
+    for row in picture { lines += "{row}\n" }
+    lines += "\n"
+  }
+
+  lines + "Shown {pictures.size} of {pictures.size}\n"
+}
+
 pub fn qualifying_pictures(width: Width) -> List<Picture> {
   long_word_pictures(width).filter(picture => model.is_connected(picture))
 }

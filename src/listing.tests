@@ -1,0 +1,14 @@
+import ./pictures { pattern_of }
+
+test "an entry has a heading, the rows from the top, and an empty line" {
+  expect entry_text(pattern_of(["#...", "....", "....", "..##"]))
+    == "8 words, 3 black\n#...\n....\n....\n..##\n\n"
+}
+
+test "the list has as many patterns of each word count as the table" {
+  width = each(1..=9)
+  narrowing = Narrowing { full_size: each(false, true) }
+  var listed = Map<Int, Int>()
+  for grid in listed_patterns(width, narrowing) { listed.increment(grid.word_count()) }
+  expect listed == census.count_by_words(width, narrowing)
+}
