@@ -11,6 +11,19 @@ pub Whole is Shown, FromText {
   fn read(text: Str) -> Whole? { Whole { value: try whole_number(text) } }
 }
 
+pub data Limit { value: Size } where value >= 1
+
+pub Limit is Shown, FromText {
+  misfit = "must be a whole number, 1 or more"
+
+  fn text(self) -> Text { "{@value}" }
+
+  fn read(text: Str) -> Limit? {
+    value = try whole_number(text)
+    if value >= 1 { Limit { value } } else { none }
+  }
+}
+
 // The numbers from `low` to `high`, with both ends included.
 pub data Range { low: Size, high: Size } where low <= high
 

@@ -24,6 +24,12 @@ test "a whole number is digits alone, however many" {
   expect Whole.read(each("", "-1", "-0", "+1", "1.0", "1e3", "1_000", " 1", "1-2")) is none
 }
 
+test "a limit is a whole number from 1 up" {
+  (text, value) = each(("1", 1), ("20", 20), (huge, Size.largest()))
+  expect Limit.read(text) == Limit { value }
+  expect Limit.read(each("", "0", "00", "-1", "+1", "1.5", "all")) is none
+}
+
 test "lengths come in any order, and each repeat is kept" {
   expect Lengths.read(each("9,7,7", "7,9,7", "7,07,9"))
     == Lengths { times: Map.of_pairs([(9, 1), (7, 2)]) }
@@ -37,6 +43,7 @@ test "anything but lengths from 3 to 9 with commas between them is refused" {
 
 test "each form reads back what it prints" {
   expect Whole.read("14").map(whole => "{whole}") == "14"
+  expect Limit.read("2").map(limit => "{limit}") == "2"
   expect Range.read("26-30").map(range => "{range}") == "26-30"
   expect Lengths.read("9,7,7").map(lengths => "{lengths}") == "9,7,7"
 }

@@ -10,10 +10,10 @@ pub fn listed_patterns(width: Width, narrowing: Narrowing) -> List<Pattern> {
     .sorted_by(grid => (grid.black_count(), grid.word_count(), grid.shading()))
 }
 
-pub fn list_text(width: Width, narrowing: Narrowing) -> Text {
+pub fn list_text(width: Width, narrowing: Narrowing, limit: Size?) -> Text {
   grids = listed_patterns(width, narrowing)
-  entries = grids.map(grid => entry_text(grid))
-  "{entries.join("")}Shown {grids.size} of {grids.size}"
+  entries = grids.first_items(limit else grids.size).map(grid => entry_text(grid))
+  "{entries.join("")}Shown {entries.size} of {grids.size}"
 }
 
 // Ends with an empty line.

@@ -1,7 +1,7 @@
 import cli
 import io
 import unicode
-import ./arguments { Lengths, Range, Whole }
+import ./arguments { Lengths, Limit, Range, Whole }
 import ./census
 import ./listing
 import ./narrowing { Narrowing }
@@ -17,13 +17,15 @@ data Options {
   full_size: Bool,    // only patterns with no all-black edge
   across: Lengths?,   // only patterns with a separate across word of each length, as in 9,7,7
   list: Bool,         // draw the patterns in place of the table, fewest black squares first
-}
+  limit: Limit?,      // with --list, draw only the first N
+} where list or limit is none, "--limit needs --list"
 
 Options is cli.Cli {
   width as "WIDTH",
   words as "--words N|LOW-HIGH",
   max_black as "--max-black N",
-  across as "--across LENGTHS"
+  across as "--across LENGTHS",
+  limit as "--limit N"
 }
 
 const flags: [Literal] = ["--full-size", "--list"]
@@ -80,7 +82,7 @@ fn lay_out(cells: [List<Text>]) -> Text {
 
 fn answer(options: Options) -> Text {
   if options.list {
-    listing.list_text(options.width, options.narrowing())
+    listing.list_text(options.width, options.narrowing(), options.limit?.value)
   } else {
     lay_out(table_cells(options.width, options.narrowing()))
   }
@@ -96,7 +98,7 @@ fn main() -> u8 {
     result == 0
       and io.printed()
         == if options.list {
-          "{listing.list_text(options.width, options.narrowing())}\n"
+          "{listing.list_text(options.width, options.narrowing(), options.limit?.value)}\n"
         } else {
           "{lay_out(table_cells(options.width, options.narrowing()))}\n"
         }

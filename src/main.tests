@@ -116,6 +116,57 @@ test "--list draws each pattern under its heading, in order" with scenarios {
   })
 }
 
+test "--limit cuts the list short, and the last line still has the total" with scenarios {
+  scenarios.run(main, autostart: false, () => {
+    expected = """
+      26 words, 7 black
+      .........
+      .........
+      .........
+      .......##
+      ...###...
+      ##.......
+      .........
+      .........
+      .........
+
+      26 words, 7 black
+      .....#...
+      .........
+      .........
+      .......##
+      ....#....
+      ##.......
+      .........
+      .........
+      ...#.....
+
+      Shown 2 of 194
+      """
+
+    expect run_command("9 --across 9,7,7 --words 26-30 --max-black 14 --list --limit 2")
+      == CommandResult { stdout: "{expected}\n" }
+  })
+}
+
+test "a limit beyond the end of the list shows all of it" with scenarios {
+  scenarios.run(main, autostart: false, () => {
+    expected = """
+      8 words, 10 black
+      #...#
+      #...#
+      #...#
+      #...#
+      #...#
+
+      Shown 1 of 1
+      """
+
+    expect run_command("5 --list --across 3,3,3 --words 8 --limit 5")
+      == CommandResult { stdout: "{expected}\n" }
+  })
+}
+
 test "an empty list is only its last line" with scenarios {
   scenarios.run(main, autostart: false, () => {
     expect run_command(each("5 --list --across 6", "--list 1", "3 --list --words 0"))
@@ -131,10 +182,20 @@ test "each width prints the list that stacking rows gives" with scenarios {
   })
 }
 
+test "no number is too large to narrow or limit by" with scenarios {
+  huge = "9".repeat(30)
+  scenarios.run(main, autostart: false, () => {
+    expect run_command("5 --list --words 0-{huge} --max-black {huge} --limit {huge}")
+      == CommandResult { stdout: stacking.expected_list(5) }
+  })
+}
+
 // Generated options are kept near what a small grid has, so that many of them leave some patterns.
 type SmallWidth = Int where 1 <= it <= 7
 type Few = Int where 0 <= it <= 24
 type FewLengths = List<Length> where it.size <= 3
+type SmallLimit = Int where 1 <= it <= 12
+
 data Choices { words: (Few, Few)?, max_black: Few?, full_size: Bool, across: FewLengths }
 
 fn Choices.narrowing(self) -> Narrowing {
@@ -157,14 +218,19 @@ fn command_line(width: Width, narrowing: Narrowing) -> Text {
   line
 }
 
-test "a narrowed table and list match the model's" (width: SmallWidth, choices: Choices)
-    with scenarios {
+test "a narrowed table and list match the model's" (
+  width: SmallWidth,
+  choices: Choices,
+  limit: SmallLimit,
+) with scenarios {
   narrowing = choices.narrowing()
   line = command_line(width, narrowing)
   scenarios.run(main, autostart: false, () => {
     expect run_command(line) == CommandResult { stdout: stacking.expected_table(width, narrowing) }
     expect run_command("--list {line}")
       == CommandResult { stdout: stacking.expected_list(width, narrowing) }
+    expect run_command("--limit {limit} {line} --list")
+      == CommandResult { stdout: stacking.expected_list(width, narrowing, limit) }
   })
 }
 
@@ -188,6 +254,10 @@ test "a bad option is refused by name" with scenarios {
     ),
     ("7 --across 7 --across 3", "--across was given twice"),
     ("--list 7 --list", "--list was given twice"),
+    ("5 --limit 3", "--limit needs --list"),
+    ("5 --list --limit 0", "--limit must be a whole number, 1 or more"),
+    ("5 --list --limit", "--limit needs a value after it: N"),
+    ("5 --list --limit 3 --limit=3", "--limit was given twice"),
   )
 
   scenarios.run(main, autostart: false, () => {
@@ -210,6 +280,7 @@ test "the help describes each option, and how mirrors, flips, turns and edges co
         --full-size         only patterns with no all-black edge
         --across LENGTHS    only patterns with a separate across word of each length, as in 9,7,7
         --list              draw the patterns in place of the table, fewest black squares first
+        --limit N           with --list, draw only the first N
         -h, --help
       """
 

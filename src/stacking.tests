@@ -26,7 +26,11 @@ fn table_line(words: Str, patterns: Str) -> Text {
 }
 
 // The list that the command should print.
-pub fn expected_list(width: Width, narrowing: Narrowing = Narrowing {}) -> Text {
+pub fn expected_list(
+  width: Width,
+  narrowing: Narrowing = Narrowing {},
+  limit: Int? = none,
+) -> Text {
   var pictures = qualifying_pictures(width).filter(picture => {
     not model.is_whiter(model.mirrored(picture), picture) and model.meets(picture, narrowing)
   })
@@ -36,14 +40,16 @@ pub fn expected_list(width: Width, narrowing: Narrowing = Narrowing {}) -> Text 
   pictures.sort_by(picture => model.word_lengths(picture).size)
   pictures.sort_by(picture => model.black_squares(picture))
 
-  var lines = ""
+  var lines = "", shown = 0
   for picture in pictures {
+    if shown == limit { break }
+    shown += 1
     lines += "{model.word_lengths(picture).size} words, {model.black_squares(picture)} black\n"
     for row in picture { lines += "{row}\n" }
     lines += "\n"
   }
 
-  lines + "Shown {pictures.size} of {pictures.size}\n"
+  lines + "Shown {shown} of {pictures.size}\n"
 }
 
 pub fn qualifying_pictures(width: Width) -> List<Picture> {
