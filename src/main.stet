@@ -1,5 +1,6 @@
 import cli
 import io
+import system
 import unicode
 import ./arguments { Lengths, Limit, Range, Whole }
 import ./census
@@ -35,7 +36,14 @@ fn Options.narrowing(self) -> Narrowing {
 }
 
 fn read_options() -> Options {
-  options = cli.read<Options>("gridcount", reject_repeats: true)
+  options = cli.read<Options>("gridcount", reject_repeats: true) catch e {
+    // `--across 9, 7` leaves a stray 7, which std/cli would blame on WIDTH.
+    if e.reason is :too_many and has_bad_lengths(Env.args()) {
+      fail cli.invalid("gridcount", "--across {arguments.bad_lengths}")
+    }
+
+    fail e
+  }
 
   // `reject_repeats` only covers the options that take a value. By now, an argument that looks
   // like a flag is one, since it would have been refused as a value or a width.
@@ -46,6 +54,11 @@ fn read_options() -> Options {
   }
 
   options
+}
+
+fn has_bad_lengths(words: [system.Setting]) -> Bool {
+  at = words.find_where(word => word == "--across") else return false
+  words.get(at + 1) is some(value) and Lengths.read(value) is none
 }
 
 // Lists the word counts that occur, each with its number of patterns.

@@ -252,6 +252,8 @@ test "a bad option is refused by name" with scenarios {
       "7 --across --full-size",
       "--across needs a value after it, and a value that starts with a dash has to be joined to it",
     ),
+    ("9 --across 9, 7, 7", "--across must be lengths from 3 to 9, separated by commas alone"),
+    ("9 --across 9,7 7", "too many arguments for WIDTH: expected 1"),
     ("7 --across 7 --across 3", "--across was given twice"),
     ("--list 7 --list", "--list was given twice"),
     ("5 --limit 3", "--limit needs --list"),
