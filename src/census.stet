@@ -45,6 +45,10 @@ pub fn counted_patterns(width: Width, narrowing: Narrowing) -> Set<Pattern> {
     if grid.width == width and definition.qualifies(grid) and definition.meets(grid, narrowing) {
       result.has(grid) or result.has(grid.mirrored())
     }
+  } by {
+    pattern.mirror_undoes_itself(grid)
+    mirrors.mirror_meets_the_same_options(grid, narrowing)
+    if definition.qualifies(grid) { mirrors.mirror_qualifies_too(grid) }
   }
 
   // The mirror image that a counted pattern stands for qualifies, and has as many words.
@@ -58,17 +62,30 @@ pub fn counted_patterns(width: Width, narrowing: Narrowing) -> Set<Pattern> {
   // None is counted again as its mirror image.
   claim every grid in result {
     if result.has(grid.mirrored()) { grid.mirrored() == grid }
+  } by {
+    pattern.mirror_undoes_itself(grid)
+    pattern.shadings_never_tie(grid, grid.mirrored())
   }
 
   // The one that's kept is the whiter.
   claim every grid in result {
     grid.mirrored() == grid or definition.is_whiter(grid, grid.mirrored())
+  } by {
+    pattern.shadings_never_tie(grid, grid.mirrored())
+    pattern.whiter_has_lesser_shading(grid, grid.mirrored())
   }
 
   var kept = Set<Pattern>()
   for grid in search.qualifying_patterns(width) {
-    proof pattern.mirror_undoes_itself(grid)
     if grid.shading() <= grid.mirrored().shading() and narrowing.allows(grid) { kept.add(grid) }
+  }
+
+  prove every grid: Pattern {
+    kept.has(grid)
+      == (grid.width == width
+        and definition.qualifies(grid)
+        and definition.meets(grid, narrowing)
+        and grid.shading() <= grid.mirrored().shading())
   }
 
   kept

@@ -1,6 +1,7 @@
 // Why a pattern and its mirror image can count as one. None of this is built into the program.
 import ./definition
-import ./pattern { Line, Pattern, Width, words_starting_in }
+import ./narrowing { Narrowing }
+import ./pattern { Line, Pattern, Width, across_words_in, black_squares_in, words_starting_in }
 
 // So the table doesn't depend on which of the two is kept.
 pub proof fn mirror_keeps_word_count(grid: Pattern) {
@@ -84,4 +85,95 @@ pub proof fn mirror_also_swaps_top_and_bottom(grid: Pattern) {
   claim every row: Line, column: Line {
     grid.mirrored().is_white(row, column) == grid.is_white(grid.width - 1 - row, column)
   }
+}
+
+// So narrowing never keeps one of the two without the other.
+pub proof fn mirror_meets_the_same_options(grid: Pattern, narrowing: Narrowing) {
+  claim definition.meets(grid.mirrored(), narrowing) == definition.meets(grid, narrowing)
+
+  mirror_keeps_word_count(grid)
+  mirror_keeps_black_count(grid)
+  mirror_keeps_full_size(grid)
+  mirror_keeps_full_size(grid.mirrored())
+  pattern.mirror_undoes_itself(grid)
+  prove every length: Width {
+    grid.mirrored().across_count(length) == grid.across_count(length)
+  } by {
+    mirror_keeps_across_count(grid, length)
+  }
+}
+
+proof fn mirror_keeps_full_size(grid: Pattern) {
+  claim if definition.is_full_size(grid) { definition.is_full_size(grid.mirrored()) }
+
+  prove every row: Line, column: Line {
+    if grid.is_white(row, column) { grid.mirrored().is_white(row, grid.width - 1 - column) }
+  }
+}
+
+proof fn mirror_keeps_black_count(grid: Pattern) {
+  claim grid.mirrored().black_count() == grid.black_count()
+
+  image = grid.mirrored()
+  prove every row in 0..grid.width {
+    black_squares_in(image, row, grid.width) == black_squares_in(grid, row, grid.width)
+  } by {
+    row_has_same_black_from_either_end(grid, image, row, grid.width)
+  }
+}
+
+proof fn row_has_same_black_from_either_end(grid: Pattern, image: Pattern, row: Line, right: Int) {
+  require image == grid.mirrored(), row < grid.width, 0 <= right <= grid.width
+  decreases right
+  claim black_squares_in(image, row, right) + black_squares_in(grid, row, grid.width - right)
+    == black_squares_in(grid, row, grid.width)
+
+  if right > 0 {
+    row_has_same_black_from_either_end(grid, image, row, right - 1)
+  }
+}
+
+proof fn mirror_keeps_across_count(grid: Pattern, length: Width) {
+  claim grid.mirrored().across_count(length) == grid.across_count(length)
+
+  image = grid.mirrored()
+  prove every row in 0..grid.width {
+    across_words_in(image, length, row, grid.width)
+      == across_words_in(grid, length, row, grid.width)
+  } by {
+    row_has_same_across_from_either_end(grid, image, length, row, grid.width)
+  }
+}
+
+// The image's words that start before `right` are the grid's words that end in its last `right`
+// squares, and the rest of the grid's words start before `left`.
+proof fn row_has_same_across_from_either_end(
+  grid: Pattern,
+  image: Pattern,
+  length: Width,
+  row: Line,
+  right: Int,
+) {
+  require image == grid.mirrored(), row < grid.width, 0 <= right <= grid.width
+  decreases right
+
+  spec left = grid.width - right - length + 1
+  claim across_words_in(image, length, row, right) + across_words_in(grid, length, row, left)
+    == across_words_in(grid, length, row, grid.width)
+
+  if right > 0 {
+    row_has_same_across_from_either_end(grid, image, length, row, right - 1)
+    across_word_has_a_mirror_image(grid, length, row, right - 1)
+  } else {
+    prove every first in left..grid.width {
+      not pattern.is_across_word(grid, length, row, first)
+    } by {
+      prove not grid.is_white(row, first + length - 1)
+    }
+  }
+}
+
+proof fn across_word_has_a_mirror_image(grid: Pattern, length: Width, row: Line, first: Line) {
+  claim pattern.is_across_word(grid.mirrored(), length, row, first)
+    == pattern.is_across_word(grid, length, row, grid.width - length - first)
 }

@@ -1,5 +1,6 @@
 // A square grid of black and white squares.
 import arrays
+import ./definition
 
 pub const max_width = 9
 
@@ -80,6 +81,15 @@ pub fn Pattern.shading(self) -> [[Bool; max_width]; max_width] {
   claim every row: Line, column: Line { result[row][column] == not @is_white(row, column) }
 
   arrays.map(@white, row => arrays.map(row, is_white => not is_white))
+}
+
+pub proof fn whiter_has_lesser_shading(a: Pattern, b: Pattern) {
+  claim (a.shading() < b.shading()) == definition.is_whiter(a, b)
+}
+
+pub proof fn shadings_never_tie(a: Pattern, b: Pattern) {
+  require a.width == b.width
+  claim a.shading() < b.shading() or b.shading() < a.shading() or a == b
 }
 
 // Counts the unbroken runs of white squares, across and down, by their first squares.
@@ -167,6 +177,10 @@ pub spec fn across_words_in(grid: Pattern, length: Int, row: Int, columns: Int) 
 
 // The squares from `first` on are white for just this length, with black or the edge at each end.
 pub spec fn is_across_word(grid: Pattern, length: Int, row: Int, first: Int) -> Bool {
+  if not (0 <= row < grid.width and 0 <= first < grid.width and 1 <= length <= max_width) {
+    return false
+  }
+
   not grid.is_white(row, first - 1)
     and not grid.is_white(row, first + length)
     and every column in first..first + length { grid.is_white(row, column) }
