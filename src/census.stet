@@ -72,7 +72,7 @@ pub fn counted_patterns(width: Width, narrowing: Narrowing) -> Set<Pattern> {
     grid.mirrored() == grid or definition.is_whiter(grid, grid.mirrored())
   } by {
     pattern.shadings_never_tie(grid, grid.mirrored())
-    pattern.whiter_has_lesser_shading(grid, grid.mirrored())
+    pattern.lesser_shading_is_whiter(grid, grid.mirrored())
   }
 
   var kept = Set<Pattern>()

@@ -94,3 +94,9 @@ pub spec fn is_whiter(grid: Pattern, other: Pattern) -> Bool {
     }
   }
 }
+
+pub spec fn is_listed_before(grid: Pattern, other: Pattern) -> Bool {
+  if grid.black_count() != other.black_count() { return grid.black_count() < other.black_count() }
+  if grid.word_count() != other.word_count() { return grid.word_count() < other.word_count() }
+  is_whiter(grid, other)
+}

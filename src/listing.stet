@@ -1,16 +1,94 @@
 // Puts the counted patterns in order, and draws them.
 import ./census
+import ./definition
 import ./narrowing { Narrowing }
 import ./pattern { Pattern, Width }
 
-// Fewest black squares come first. Ties go to fewest words, and then to the whiter.
 pub fn listed_patterns(width: Width, narrowing: Narrowing) -> List<Pattern> {
-  census.counted_patterns(width, narrowing)
-    .keys()
-    .sorted_by(grid => (grid.black_count(), grid.word_count(), grid.shading()))
+  // The list and the table agree.
+  claim result.size == census.counted_patterns(width, narrowing).size
+  claim every words: Int {
+    result.count(grid => grid.word_count() == words)
+      == (census.count_by_words(width, narrowing).get(words) else 0)
+  }
+
+  // Nothing is listed that can't be used.
+  claim every grid in result {
+    grid.width == width and definition.qualifies(grid) and definition.meets(grid, narrowing)
+  }
+
+  // Everything that can be is listed exactly once, itself or as its mirror image.
+  claim every grid: Pattern {
+    if grid.width == width and definition.qualifies(grid) and definition.meets(grid, narrowing) {
+      result.count(each => each == grid or each == grid.mirrored()) == 1
+    }
+  }
+
+  claim every grid in result {
+    grid.mirrored() == grid or definition.is_whiter(grid, grid.mirrored())
+  }
+
+  claim every at in 1..result.size { definition.is_listed_before(result[at - 1], result[at]) }
+
+  counted = census.counted_patterns(width, narrowing)
+  grids = counted.keys().sorted_by(grid => sort_key(grid))
+
+  prove every grid: Pattern { grids.has(grid) == counted.has(grid) }
+  prove every i in 0..grids.size {
+    every j in 0..i { grids[j] != grids[i] }
+  }
+
+  prove every grid: Pattern {
+    if grid.width == width and definition.qualifies(grid) and definition.meets(grid, narrowing) {
+      grids.count(each => each == grid or each == grid.mirrored()) == 1
+    }
+  } by {
+    pattern.mirror_undoes_itself(grid)
+    one_of_two_is_listed_once(grids, grid, grid.mirrored())
+  }
+
+  prove every at in 1..grids.size { definition.is_listed_before(grids[at - 1], grids[at]) } by {
+    prove grids[at - 1] != grids[at]
+    prove grids[at - 1].width == grids[at].width
+    prove sort_key(grids[at - 1]) <= sort_key(grids[at])
+    keys_give_the_order(grids[at - 1], grids[at])
+  }
+
+  grids
+}
+
+// Fewest black squares come first. Ties go to fewest words, and then to the whiter.
+fn sort_key(grid: Pattern) -> (Size, Size, List<u8>) {
+  (grid.black_count(), grid.word_count(), grid.shading())
+}
+
+proof fn keys_give_the_order(a: Pattern, b: Pattern) {
+  require a.width == b.width, a != b, sort_key(a) <= sort_key(b)
+  claim definition.is_listed_before(a, b)
+
+  pattern.shadings_never_tie(a, b)
+  pattern.lesser_shading_is_whiter(a, b)
+}
+
+proof fn one_of_two_is_listed_once(grids: [Pattern], a: Pattern, b: Pattern) {
+  require every i in 0..grids.size {
+    every j in 0..i { grids[j] != grids[i] }
+  }
+
+  require a == b or not (grids.has(a) and grids.has(b))
+  claim grids.count(each => each == a or each == b) == Int(grids.has(a) or grids.has(b))
+
+  if grids.size > 0 { one_of_two_is_listed_once(grids[..grids.size - 1], a, b) }
 }
 
 pub fn list_text(width: Width, narrowing: Narrowing, limit: Size?) -> Text {
+  claim never panics except ["deep recursion"]
+  claim terminates
+
+  spec all = listed_patterns(width, narrowing)
+  spec shown = if limit is some(most) and most < all.size { most } else { all.size }
+  claim result == "{all[..shown].map(grid => entry_text(grid)).join("")}Shown {shown} of {all.size}"
+
   grids = listed_patterns(width, narrowing)
   entries = grids.first_items(limit else grids.size).map(grid => entry_text(grid))
   "{entries.join("")}Shown {entries.size} of {grids.size}"
@@ -22,6 +100,13 @@ fn entry_text(grid: Pattern) -> Text {
 }
 
 fn drawn_rows(grid: Pattern) -> List<Text> {
+  claim result.size == grid.width
+  claim every row, squares in result {
+    squares.size == grid.width and every column in 0..grid.width {
+      squares[column] == if grid.is_white(row, column) { '.' } else { '#' }
+    }
+  }
+
   List.filled_by(grid.width, row => {
     var squares = ""
     for column in 0..grid.width {

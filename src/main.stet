@@ -36,6 +36,8 @@ fn Options.narrowing(self) -> Narrowing {
 }
 
 fn read_options() -> Options {
+  claim if succeeds { cli.read<Options> returned result }
+
   options = cli.read<Options>("gridcount", reject_repeats: true) catch e {
     // `--across 9, 7` leaves a stray 7, which std/cli would blame on WIDTH.
     if e.reason is :too_many and has_bad_lengths(Env.args()) {
