@@ -55,6 +55,7 @@ pub fn counted_patterns(width: Width, narrowing: Narrowing) -> Set<Pattern> {
   claim every grid in result {
     definition.qualifies(grid.mirrored()) and grid.mirrored().word_count() == grid.word_count()
   } by {
+    // There's a lemma for each half of the claim.
     mirrors.mirror_qualifies_too(grid)
     mirrors.mirror_keeps_word_count(grid)
   }
@@ -63,7 +64,6 @@ pub fn counted_patterns(width: Width, narrowing: Narrowing) -> Set<Pattern> {
   claim every grid in result {
     if result.has(grid.mirrored()) { grid.mirrored() == grid }
   } by {
-    pattern.mirror_undoes_itself(grid)
     pattern.shadings_never_tie(grid, grid.mirrored())
   }
 

@@ -94,8 +94,7 @@ pub proof fn mirror_meets_the_same_options(grid: Pattern, narrowing: Narrowing) 
   mirror_keeps_word_count(grid)
   mirror_keeps_black_count(grid)
   mirror_keeps_full_size(grid)
-  mirror_keeps_full_size(grid.mirrored())
-  pattern.mirror_undoes_itself(grid)
+  mirror_keeps_full_size(grid.mirrored())  // This gives the other direction.
   prove every length: Width {
     grid.mirrored().across_count(length) == grid.across_count(length)
   } by {
@@ -105,10 +104,6 @@ pub proof fn mirror_meets_the_same_options(grid: Pattern, narrowing: Narrowing) 
 
 proof fn mirror_keeps_full_size(grid: Pattern) {
   claim if definition.is_full_size(grid) { definition.is_full_size(grid.mirrored()) }
-
-  prove every row: Line, column: Line {
-    if grid.is_white(row, column) { grid.mirrored().is_white(row, grid.width - 1 - column) }
-  }
 }
 
 proof fn mirror_keeps_black_count(grid: Pattern) {
@@ -165,11 +160,7 @@ proof fn row_has_same_across_from_either_end(
     row_has_same_across_from_either_end(grid, image, length, row, right - 1)
     across_word_has_a_mirror_image(grid, length, row, right - 1)
   } else {
-    prove every first in left..grid.width {
-      not pattern.is_across_word(grid, length, row, first)
-    } by {
-      prove not grid.is_white(row, first + length - 1)
-    }
+    prove every first in left..grid.width { not pattern.is_across_word(grid, length, row, first) }
   }
 }
 

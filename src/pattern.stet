@@ -89,7 +89,6 @@ pub proof fn lesser_shading_is_whiter(a: Pattern, b: Pattern) {
   if a.shading() < b.shading() {
     at = first_difference(a.shading(), b.shading(), 0)
     (row, column) = (at / max_width, at % max_width)
-    prove a.is_white(row, column) and not b.is_white(row, column)
     prove every r: Line, c: Line {
       if r < row or (r == row and c < column) { a.is_white(r, c) == b.is_white(r, c) }
     } by {
@@ -118,8 +117,6 @@ pub proof fn shadings_never_tie(a: Pattern, b: Pattern) {
     prove every row: Line, column: Line { a.is_white(row, column) == b.is_white(row, column) } by {
       prove a.shading()[row * max_width + column] == b.shading()[row * max_width + column]
     }
-
-    same_squares_are_equal(a, b)
   }
 }
 
