@@ -1,6 +1,7 @@
 # gridcount
 
-Counts the symmetric crossword patterns of a square grid, 1 to 9 squares wide, by word count.
+Counts the symmetric crossword patterns of a square grid, 1 to 9 squares wide, by word count, and
+lists those that you could use.
 
     $ stet build -o tmp/gridcount
     $ tmp/gridcount 5
@@ -13,6 +14,61 @@ Counts the symmetric crossword patterns of a square grid, 1 to 9 squares wide, b
 Width 9 has 17,880 patterns, and takes about a tenth of a second. A word count that no pattern has
 gets no row, so widths 1 and 2 show only a total of 0. Anything but a width from 1 to 9 is refused.
 
+## Finding grids to fill
+Say you have theme entries of 9, 7 and 7 letters, and want 26 to 30 words and at most 14 black
+squares. This says how many patterns would do:
+
+    $ tmp/gridcount 9 --across 9,7,7 --words 26-30 --max-black 14
+    Words  Patterns
+       26       133
+       28        61
+    Total       194
+
+And this draws the first two, with `.` for white and `#` for black:
+
+    $ tmp/gridcount 9 --across 9,7,7 --words 26-30 --max-black 14 --list --limit 2
+    26 words, 7 black
+    .........
+    .........
+    .........
+    .......##
+    ...###...
+    ##.......
+    .........
+    .........
+    .........
+
+    26 words, 7 black
+    .....#...
+    .........
+    .........
+    .......##
+    ....#....
+    ##.......
+    .........
+    .........
+    ...#.....
+
+    Shown 2 of 194
+
+| Option | What it does |
+|-|-|
+| `--words N`, `--words LOW-HIGH` | Keeps patterns with that many words, both ends included. |
+| `--max-black N` | Keeps those with at most N black squares, counting any in all-black edges. |
+| `--full-size` | Keeps those with no all-black edge. |
+| `--across 9,7,7` | Keeps those with a separate across word of exactly each length, from 3 to 9. |
+| `--list` | Draws the patterns in place of the table. |
+| `--limit N` | With `--list`, draws only the first N, where N is 1 or more. |
+
+Options go in any order, and a pattern has to meet all that are given. If none does, the total is 0.
+A missing or malformed value, an option given twice, or `--limit` without `--list` is refused with
+exit code 2, and a message that names the option.
+
+The list has the fewest black squares first. Ties go to the fewest words, and then to the *whiter*
+pattern, which is the one that's white at the first square where they differ, reading row by row. A
+pattern and its mirror image are listed once, drawn as the whiter of the two. The whole list for
+width 9 also takes about a tenth of a second.
+
 ## What counts
 A pattern qualifies when it looks the same after a half turn, its white squares all connect through
 shared sides, and each of them is in a word of at least three letters, both across and down.
@@ -21,41 +77,51 @@ shared sides, and each of them is in a word of at least three letters, both acro
   these patterns, swapping left and right gives the same image as swapping top and bottom.
 - **Diagonal flips and quarter turns** count as separate patterns, since they trade across words
   for down words. They count once only if they give back the pattern itself or its mirror image.
-- **All-black edges** are allowed, however many. So the 6-word pattern above is an open 3 by 3 block
-  inside a black border.
-- **The all-black grid** has no words, and isn't counted.
+- **All-black edges** are allowed, however many, unless `--full-size` is given. So the 6-word
+  pattern of width 5 is an open 3 by 3 block inside a black border.
+- **The all-black grid** has no words, and is never counted or listed.
 
 ## The search
 It decides the squares in reading order as far as the center, each with its partner under a half
 turn. It backtracks if that square, or the one to its left or above it, is left in too short a word.
 Each finished grid is checked against all three conditions, with a flood fill for pockets, and is
-counted unless its mirror image was.
+counted if it meets the options, unless its mirror image is whiter.
 
 ## What's proved, and what's tested
-Proved for every width, against the definition in src/definition.stet:
-- No qualifying pattern is missed: either it or its mirror image is counted.
-- Every counted pattern qualifies, so none has a sealed-off pocket or a short word.
+Proved for every width and all options, against the definitions in src/definition.stet:
+- No qualifying pattern that meets the options is missed: either it or its mirror image is counted.
+- Every counted pattern qualifies, so none has a sealed-off pocket or a short word, and it meets
+  every option.
 - Two different patterns that mirror each other are never both counted.
-- The mirror image of a qualifying pattern qualifies too, and has as many words, so it doesn't
-  matter which of the two is kept. Swapping top and bottom gives that same image.
+- The mirror image of a qualifying pattern qualifies too, has as many words and meets the same
+  options, so it doesn't matter which of the two is kept. Swapping top and bottom gives that same
+  image.
 - The table has one row for each word count that occurs, in rising order, and no row of 0 patterns.
   Each row's number is how many counted patterns have that many words.
 - The total is the number of patterns counted, and the rows add up to it.
-- Once a width has been read, the command prints that width's table and nothing else.
-- If the arguments are refused, it prints no table, and exits with code 2.
-- Working out the table and laying it out always end.
+- With no limit, the list has as many patterns of each word count as the table says.
+- Every listed pattern qualifies and meets every option. With no limit, each pattern that does so is
+  listed exactly once, as the whiter of itself and its mirror image.
+- The list is in the order given above. A limit keeps just its first N, and the last line gives the
+  number shown and the table's total.
+- A pattern's rows are drawn with `.` for each white square and `#` for each black one.
+- Once the arguments have been read, the command prints their table or list and nothing else.
+- If the arguments are refused, it prints nothing on standard output, and exits with code 2.
+- Working out the table or the list, and laying it out, always end.
 - The command can only crash by running out of stack or memory, or if its output can't be written.
 
 Where the proofs stop, and only tests go on:
 - **The definitions.** The proofs take "connected" to mean that no group of white squares is sealed
   off from the rest, and count a word by its first square. At every width, the tests compare the
-  patterns found and the table with those of a model, which walks from square to square and splits
-  lines into words.
-- **Reading the width, and laying the table out as text.** It isn't proved that each width from 1 to
-  9 is accepted, or that the text shows every row. The tests compare the whole output at every
-  width, the help, and the refusals of some bad arguments.
-- **Time and stack.** test/widest.sh runs the built program on widths 6 to 9, and gives each ten
-  seconds.
+  patterns found, the table and the list with those of a model, which walks from square to square
+  and splits lines into words. Up to width 7, they do that with generated options too.
+- **Reading the arguments.** It isn't proved which command lines are accepted, or that the width and
+  the options are read as they were typed. The tests try each width and option, the help, and the
+  refusals of some bad arguments.
+- **Laying out the text.** It isn't proved that the text shows every row of the table, or that a
+  pattern's rows come under a true heading. The tests compare the whole output at every width.
+- **Time and stack.** test/widest.sh runs the built program for the tables of widths 6 to 9 and the
+  whole list for width 9, and gives each ten seconds.
 
 The model (src/model.tests and src/stacking.tests) calls none of the program's code. It finds its
 patterns by stacking whole rows, and up to width 5 that's compared with trying every symmetric grid.
