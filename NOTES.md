@@ -1,10 +1,14 @@
 # Notes
 
 ## Open questions
-None.
+- Which mirror image does `--black-at` look at? The ticket doesn't say, and its examples all ask for
+  squares in the middle row or column, where the two agree. To keep rules 1, 4 and 7, a pair counts
+  once if either of them has that square black. If only one does, it's the one that's drawn, even
+  if the other is whiter, and it takes its place in the list as drawn.
 
 ## Rules that must always hold
-1. No qualifying pattern that meets the options is missed.
+1. No qualifying pattern that meets the options is missed, even if its mirror image doesn't meet
+   them.
 2. A pattern with a sealed-off pocket of white squares is never counted or listed, and nor is the
    all-black grid.
 3. Every counted pattern looks the same after a half turn, and each of its white squares is in a
@@ -16,7 +20,8 @@ None.
 7. Every listed pattern, as drawn, qualifies, meets every option and has a true heading.
 8. Every qualifying pattern that meets the options is listed exactly once, itself or as its mirror
    image, unless the limit cuts it off.
-9. The table and the whole list for width 9 come while I wait.
+9. The table and the whole list for width 9 come while I wait, with or without `--black-at`.
+10. Without `--black-at`, each pair of mirror images is drawn as the whiter of the two.
 
 ## Other rules
 - A number in an option's value is written in digits alone, with no sign, and may have leading zeros.
