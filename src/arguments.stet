@@ -1,5 +1,5 @@
 // The forms that the options' values take on the command line.
-import ./pattern { max_width }
+import ./pattern { Width, max_width }
 
 // A whole number, 0 or more.
 pub data Whole { value: Size }
@@ -64,6 +64,9 @@ pub Lengths is Shown, FromText {
     Lengths { times }
   }
 }
+
+// A square of the widest grid. Its row and column are counted from 1 at the top left, as typed.
+pub data Square { row: Width, column: Width }
 
 // A number that's too large for a Size is read as the largest one. That changes no answer, since
 // every count that it's compared with is far smaller than both.

@@ -33,7 +33,8 @@ pub fn count_by_words(width: Width, narrowing: Narrowing) -> Map<Int, Int> {
   counts
 }
 
-// Keeps the whiter of each pair of mirror images. A pattern that is its own reflection is kept too.
+// Of each pair of mirror images, keeps the one that meets the options, or the whiter if both do. A
+// pattern that is its own reflection is kept too.
 pub fn counted_patterns(width: Width, narrowing: Narrowing) -> Set<Pattern> {
   // Only qualifying patterns that meet the options are counted.
   claim every grid in result {
@@ -67,17 +68,18 @@ pub fn counted_patterns(width: Width, narrowing: Narrowing) -> Set<Pattern> {
     pattern.shadings_never_tie(grid, grid.mirrored())
   }
 
-  // The one that's kept is the whiter.
-  claim every grid in result {
-    grid.mirrored() == grid or definition.is_whiter(grid, grid.mirrored())
-  } by {
+  // The one that's kept is the whiter, unless that's white where a black square was asked for.
+  claim every grid in result { definition.is_the_one_to_draw(grid, narrowing) } by {
+    mirrors.mirror_meets_the_same_options(grid, narrowing)
     pattern.shadings_never_tie(grid, grid.mirrored())
     pattern.lesser_shading_is_whiter(grid, grid.mirrored())
   }
 
   var kept = Set<Pattern>()
   for grid in search.qualifying_patterns(width) {
-    if grid.shading() <= grid.mirrored().shading() and narrowing.allows(grid) { kept.add(grid) }
+    if not narrowing.allows(grid) { continue }
+    image = grid.mirrored()
+    if grid.shading() <= image.shading() or not narrowing.allows(image) { kept.add(grid) }
   }
 
   prove every grid: Pattern {
@@ -85,7 +87,8 @@ pub fn counted_patterns(width: Width, narrowing: Narrowing) -> Set<Pattern> {
       == (grid.width == width
         and definition.qualifies(grid)
         and definition.meets(grid, narrowing)
-        and grid.shading() <= grid.mirrored().shading())
+        and (grid.shading() <= grid.mirrored().shading()
+          or not definition.meets(grid.mirrored(), narrowing)))
   }
 
   kept

@@ -1,3 +1,4 @@
+import ./arguments { Square }
 import ./model
 import ./pictures { Picture, pattern_of }
 
@@ -15,6 +16,23 @@ test "the whiter of two mirror images is the one that's kept" {
 
   // These first differ in the second row.
   expect times_counted([["#....#", ".....#", "......", "......", "#.....", "#....#"]]) == 1
+}
+
+test "if only one of two mirror images has the black square, that one is kept" {
+  (whiter, other): (Picture, Picture) =
+    (["...#", "....", "....", "#..."], ["#...", "....", "....", "...#"])
+
+  (column, kept, left_out) = each((1, other, whiter), (4, whiter, other))
+  counted = counted_patterns(4, Narrowing { black_at: Square { row: 1, column } })
+  expect counted.has(pattern_of(kept))
+  expect not counted.has(pattern_of(left_out))
+}
+
+test "if both mirror images have the black square, only the whiter is kept" {
+  whiter: Picture = ["#....#", ".....#", "......", "......", "#.....", "#....#"]
+  counted = counted_patterns(6, Narrowing { black_at: Square { row: 1, column: each(1, 6) } })
+  expect counted.has(pattern_of(whiter))
+  expect not counted.has(pattern_of(model.mirrored(whiter)))
 }
 
 test "a pattern that is its own reflection counts once" {

@@ -1,6 +1,6 @@
 // SPEC.md's definition of a qualifying pattern, and what it takes to meet the narrowing options.
 // The claims are stated in these terms, and none of this is built into the program.
-import ./arguments { Lengths }
+import ./arguments { Lengths, Square }
 import ./narrowing { Narrowing }
 import ./pattern { Line, Pattern }
 
@@ -71,6 +71,12 @@ pub spec fn meets(grid: Pattern, narrowing: Narrowing) -> Bool {
     and (narrowing.max_black is not some(most) or grid.black_count() <= most)
     and (not narrowing.full_size or is_full_size(grid))
     and (narrowing.across is not some(lengths) or has_across_words(grid, lengths))
+    and (narrowing.black_at is not some(square) or is_black_at(grid, square))
+}
+
+// A Square is counted from 1, and a pattern's lines from 0.
+pub spec fn is_black_at(grid: Pattern, square: Square) -> Bool {
+  not grid.is_white(square.row - 1, square.column - 1)
 }
 
 // A length that was given twice takes two words.
@@ -93,6 +99,13 @@ pub spec fn is_whiter(grid: Pattern, other: Pattern) -> Bool {
       if r < row or (r == row and c < column) { grid.is_white(r, c) == other.is_white(r, c) }
     }
   }
+}
+
+// A pattern gives way to a whiter mirror image, unless that lacks the black square asked for.
+pub spec fn is_the_one_to_draw(grid: Pattern, narrowing: Narrowing) -> Bool {
+  grid.mirrored() == grid
+    or is_whiter(grid, grid.mirrored())
+    or (narrowing.black_at is some(square) and not is_black_at(grid.mirrored(), square))
 }
 
 pub spec fn is_listed_before(grid: Pattern, other: Pattern) -> Bool {

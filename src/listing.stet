@@ -24,9 +24,7 @@ pub fn listed_patterns(width: Width, narrowing: Narrowing) -> List<Pattern> {
     }
   }
 
-  claim every grid in result {
-    grid.mirrored() == grid or definition.is_whiter(grid, grid.mirrored())
-  }
+  claim every grid in result { definition.is_the_one_to_draw(grid, narrowing) }
 
   claim every at in 1..result.size { definition.is_listed_before(result[at - 1], result[at]) }
 

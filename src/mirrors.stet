@@ -87,9 +87,10 @@ pub proof fn mirror_also_swaps_top_and_bottom(grid: Pattern) {
   }
 }
 
-// So narrowing never keeps one of the two without the other.
+// So only asking for a black square can keep one of the two without the other.
 pub proof fn mirror_meets_the_same_options(grid: Pattern, narrowing: Narrowing) {
-  claim definition.meets(grid.mirrored(), narrowing) == definition.meets(grid, narrowing)
+  spec others = Narrowing { ..narrowing, black_at: none }
+  claim definition.meets(grid.mirrored(), others) == definition.meets(grid, others)
 
   mirror_keeps_word_count(grid)
   mirror_keeps_black_count(grid)

@@ -77,6 +77,9 @@ pub fn meets(picture: Picture, narrowing: Narrowing) -> Bool {
   if narrowing.words is some(range) and (words < range.low or words > range.high) { return false }
   if narrowing.max_black is some(most) and black_squares(picture) > most { return false }
   if narrowing.full_size and has_black_edge(picture) { return false }
+  if narrowing.black_at is some(square) and picture[square.row - 1][square.column - 1] != '#' {
+    return false
+  }
 
   // Each length that was asked for uses up one across word.
   lengths = narrowing.across else return true

@@ -1,5 +1,5 @@
 // Decides whether one pattern meets the narrowing options.
-import ./arguments { Lengths, Range }
+import ./arguments { Lengths, Range, Square }
 import ./definition
 import ./pattern { Line, Pattern, max_width }
 
@@ -9,11 +9,13 @@ pub data Narrowing {
   max_black: Size? = none,
   full_size: Bool = false,
   across: Lengths? = none,
+  black_at: Square? = none,
 }
 
 pub fn Narrowing.allows(self, grid: Pattern) -> Bool {
   claim result == definition.meets(grid, self)
 
+  if @black_at is some(square) and grid.is_white(square.row - 1, square.column - 1) { return false }
   if @words is some(range) and not (range.low <= grid.word_count() <= range.high) { return false }
   if @max_black is some(most) and grid.black_count() > most { return false }
   if @full_size and not is_full_size(grid) { return false }

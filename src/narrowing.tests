@@ -30,3 +30,9 @@ test "each length takes an across word of its own, of exactly that length" {
   lengths = Lengths.read(text) else panic("the lengths are well formed")
   expect Narrowing { across: lengths }.allows(grid) == is_allowed
 }
+
+test "a square's row is counted from 1 at the top, and its column from 1 at the left" {
+  grid = pattern_of(["..#.", "....", "....", "...."])
+  square = Square { row: each(1..=4), column: each(1..=4) }
+  expect Narrowing { black_at: square }.allows(grid) == (square == Square { row: 1, column: 3 })
+}

@@ -6,10 +6,11 @@ import ./pattern { Width }
 import ./pictures { Picture }
 
 // The table that the command should print. Of two mirror images, it counts the one that sorts
-// first.
+// first, if either of them meets the options.
 pub fn expected_table(width: Width, narrowing: Narrowing = Narrowing {}) -> Text {
   word_counts = qualifying_pictures(width)
-    .filter(picture => picture <= model.mirrored(picture) and model.meets(picture, narrowing))
+    .filter(picture => picture <= model.mirrored(picture))
+    .filter(picture => [picture, model.mirrored(picture)].any(each => model.meets(each, narrowing)))
     .map(picture => model.word_lengths(picture).size)
 
   var lines = table_line("Words", "Patterns")
@@ -25,15 +26,18 @@ fn table_line(words: Str, patterns: Str) -> Text {
   "{words.pad_start(5)}  {patterns.pad_start(8)}\n"
 }
 
-// The list that the command should print.
+// The list that the command should print. Of two mirror images, it draws the whiter if that meets
+// the options, and otherwise the other if that does.
 pub fn expected_list(
   width: Width,
   narrowing: Narrowing = Narrowing {},
   limit: Int? = none,
 ) -> Text {
-  var pictures = qualifying_pictures(width).filter(picture => {
-    not model.is_whiter(model.mirrored(picture), picture) and model.meets(picture, narrowing)
-  })
+  var pictures = qualifying_pictures(width)
+    .filter(picture => not model.is_whiter(model.mirrored(picture), picture))
+    .filter_map(whiter => {
+      [whiter, model.mirrored(whiter)].filter(each => model.meets(each, narrowing)).first()
+    })
 
   // Sorts are stable, so the last one decides, and the earlier ones break its ties.
   pictures.sort_with((a, b) => model.is_whiter(a, b))
