@@ -68,6 +68,24 @@ pub Lengths is Shown, FromText {
 // A square of the widest grid. Its row and column are counted from 1 at the top left, as typed.
 pub data Square { row: Width, column: Width }
 
+pub const bad_square: Literal =
+  "must be ROW,COLUMN, each from 1 to the width, separated by a comma alone"
+
+pub Square is Shown, FromText {
+  misfit = bad_square
+
+  fn text(self) -> Text { "{@row},{@column}" }
+
+  fn read(text: Str) -> Square? {
+    (first, second) = text.cut(',')
+    row = try Width.of(try whole_number(first))
+    column = try Width.of(try whole_number(try second))
+    Square { row, column }
+  }
+}
+
+pub fn Square.is_inside(self, width: Width) -> Bool { @row <= width and @column <= width }
+
 // A number that's too large for a Size is read as the largest one. That changes no answer, since
 // every count that it's compared with is far smaller than both.
 fn whole_number(digits: Str) -> Size? { digits.bytes.parse_size_clamped() }

@@ -41,9 +41,21 @@ test "anything but lengths from 3 to 9 with commas between them is refused" {
   expect Lengths.read(text) is none
 }
 
+test "a square is its row and then its column" {
+  expect Square.read(each("1,9", "01,009")) == Square { row: 1, column: 9 }
+  expect Square.read("9,1") == Square { row: 9, column: 1 }
+}
+
+test "anything but two numbers from 1 to 9 with a comma between them isn't a square" {
+  expect Square.read(each("", ",", "3", "3,", ",3", "1,,3", "1,2,3", "1, 3", "1 3", "1-3")) is none
+  number = each("0", "10", "-1", "+1", "1.0", "x", "３", huge)
+  expect Square.read(each("{number},3", "3,{number}")) is none
+}
+
 test "each form reads back what it prints" {
   expect Whole.read("14").map(whole => "{whole}") == "14"
   expect Limit.read("2").map(limit => "{limit}") == "2"
   expect Range.read("26-30").map(range => "{range}") == "26-30"
   expect Lengths.read("9,7,7").map(lengths => "{lengths}") == "9,7,7"
+  expect Square.read("1,5").map(square => "{square}") == "1,5"
 }

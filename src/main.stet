@@ -2,7 +2,7 @@ import cli
 import io
 import system
 import unicode
-import ./arguments { Lengths, Limit, Range, Whole }
+import ./arguments { Lengths, Limit, Range, Square, Whole }
 import ./census
 import ./listing
 import ./narrowing { Narrowing }
@@ -17,22 +17,32 @@ data Options {
   max_black: Whole?,  // only patterns with at most N black squares
   full_size: Bool,    // only patterns with no all-black edge
   across: Lengths?,   // only patterns with a separate across word of each length, as in 9,7,7
+  black_at: Square?,  // only patterns with that square black, where 1,1 is the top left
   list: Bool,         // draw the patterns in place of the table, fewest black squares first
   limit: Limit?,      // with --list, draw only the first N
-} where list or limit is none, "--limit needs --list"
+}
+  where list or limit is none, "--limit needs --list",
+    black_at is not some(square) or square.is_inside(width), "--black-at is outside the grid"
 
 Options is cli.Cli {
   width as "WIDTH",
   words as "--words N|LOW-HIGH",
   max_black as "--max-black N",
   across as "--across LENGTHS",
+  black_at as "--black-at ROW,COLUMN",
   limit as "--limit N"
 }
 
 const flags: [Literal] = ["--full-size", "--list"]
 
 fn Options.narrowing(self) -> Narrowing {
-  Narrowing { words: @words, max_black: @max_black?.value, full_size: @full_size, across: @across }
+  Narrowing {
+    words: @words,
+    max_black: @max_black?.value,
+    full_size: @full_size,
+    across: @across,
+    black_at: @black_at,
+  }
 }
 
 fn read_options() -> Options {

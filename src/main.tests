@@ -92,8 +92,16 @@ test "the options combine" with scenarios {
 
 test "asking for what no pattern has gives an empty table" with scenarios {
   scenarios.run(main, autostart: false, () => {
-    expect run_command(each("5 --words 0", "5 --words 7", "5 --words 11-1000", "5 --across 6"))
-      == CommandResult { stdout: "Words  Patterns\nTotal         0\n" }
+    expect run_command(
+      each(
+        "5 --words 0",
+        "5 --words 7",
+        "5 --words 11-1000",
+        "5 --across 6",
+        "5 --black-at 3,3",
+        "1 --black-at 1,1",
+      )
+    ) == CommandResult { stdout: "Words  Patterns\nTotal         0\n" }
   })
 }
 
@@ -190,15 +198,84 @@ test "no number is too large to narrow or limit by" with scenarios {
   })
 }
 
+test "--black-at narrows the table, along with the other options" with scenarios {
+  scenarios.run(main, autostart: false, () => {
+    expect run_command("9 --black-at 1,5 --across 9,7,7 --words 26-30 --max-black 14")
+      == CommandResult {
+        stdout: "Words  Patterns\n   26        63\n   28        32\nTotal        95\n",
+      }
+  })
+}
+
+test "a square in an all-black edge is black like any other" with scenarios {
+  (arguments, first) = each(
+    ("5 --black-at 1,3 --list", "#####\n.....\n.....\n.....\n#####"),
+    ("5 --list --black-at 3,5", "#...#\n#...#\n#...#\n#...#\n#...#"),
+  )
+
+  bordered = "6 words, 16 black\n#####\n#...#\n#...#\n#...#\n#####"
+  scenarios.run(main, autostart: false, () => {
+    expect run_command(arguments)
+      == CommandResult { stdout: "8 words, 10 black\n{first}\n\n{bordered}\n\nShown 2 of 2\n" }
+  })
+}
+
+test "--black-at narrows a list that's cut short, and its total" with scenarios {
+  scenarios.run(main, autostart: false, () => {
+    entries = [
+      "16 words, 1 black\n.......\n.......\n.......\n...#...\n.......\n.......\n.......\n\n",
+      "16 words, 3 black\n......#\n.......\n.......\n...#...\n.......\n.......\n#......\n\n",
+    ]
+
+    expect run_command("7 --full-size --black-at 4,4 --list --limit 2")
+      == CommandResult { stdout: "{entries.join("")}Shown 2 of 56\n" }
+  })
+}
+
+test "a pattern is drawn the way round that has the black square, and ordered as drawn"
+    with scenarios {
+  scenarios.run(main, autostart: false, () => {
+    // Without --black-at, the first, second and fourth are drawn as their mirror images, and the
+    // third comes after the fourth.
+    entries = [
+      "10 words, 2 black\n#....\n.....\n.....\n.....\n....#\n\n",
+      "10 words, 4 black\n#....\n#....\n.....\n....#\n....#\n\n",
+      "10 words, 4 black\n#...#\n.....\n.....\n.....\n#...#\n\n",
+      "10 words, 4 black\n##...\n.....\n.....\n.....\n...##\n\n",
+    ]
+
+    expect run_command("5 --black-at 1,1 --max-black 4 --list")
+      == CommandResult { stdout: "{entries.join("")}Shown 4 of 4\n" }
+  })
+}
+
+test "a black square off the middle lines of the widest grids matches the model" with scenarios {
+  (width, row, column) = each((8, 1, 4), (9, 1, 1), (9, 8, 6))
+  narrowing = Narrowing { black_at: Square { row, column } }
+  line = command_line(width, narrowing)
+  scenarios.run(main, autostart: false, () => {
+    expect run_command(line) == CommandResult { stdout: stacking.expected_table(width, narrowing) }
+    expect run_command("{line} --list")
+      == CommandResult { stdout: stacking.expected_list(width, narrowing) }
+  })
+}
+
 // Generated options are kept near what a small grid has, so that many of them leave some patterns.
 type SmallWidth = Int where 1 <= it <= 7
 type Few = Int where 0 <= it <= 24
 type FewLengths = List<Length> where it.size <= 3
 type SmallLimit = Int where 1 <= it <= 12
 
-data Choices { words: (Few, Few)?, max_black: Few?, full_size: Bool, across: FewLengths }
+data Choices {
+  words: (Few, Few)?,
+  max_black: Few?,
+  full_size: Bool,
+  across: FewLengths,
+  black_at: Square?,
+}
 
-fn Choices.narrowing(self) -> Narrowing {
+// A square that's beyond the edge is wrapped around, into the grid.
+fn Choices.narrowing(self, width: Width) -> Narrowing {
   var times = Map<Length, Int>()
   for length in @across { times.increment(length) }
   Narrowing {
@@ -206,6 +283,9 @@ fn Choices.narrowing(self) -> Narrowing {
     max_black: @max_black,
     full_size: @full_size,
     across: if times.is_empty() { none } else { Lengths { times } },
+    black_at: @black_at.map(square => {
+      Square { row: (square.row - 1) % width + 1, column: (square.column - 1) % width + 1 }
+    }),
   }
 }
 
@@ -215,6 +295,7 @@ fn command_line(width: Width, narrowing: Narrowing) -> Text {
   if narrowing.max_black is some(most) { line += " --max-black {most}" }
   if narrowing.full_size { line += " --full-size" }
   if narrowing.across is some(lengths) { line += " --across {lengths}" }
+  if narrowing.black_at is some(square) { line += " --black-at {square.row},{square.column}" }
   line
 }
 
@@ -223,7 +304,7 @@ test "a narrowed table and list match the model's" (
   choices: Choices,
   limit: SmallLimit,
 ) with scenarios {
-  narrowing = choices.narrowing()
+  narrowing = choices.narrowing(width)
   line = command_line(width, narrowing)
   scenarios.run(main, autostart: false, () => {
     expect run_command(line) == CommandResult { stdout: stacking.expected_table(width, narrowing) }
@@ -236,6 +317,7 @@ test "a narrowed table and list match the model's" (
 
 test "a bad option is refused by name" with scenarios {
   bad_range = "--words must be N or LOW-HIGH, in whole numbers with LOW at most HIGH"
+  bad_square = "--black-at must be ROW,COLUMN, each from 1 to the width, separated by a comma alone"
   (arguments, problem) = each(
     ("7 --words 14-12", bad_range),
     ("7 --words -3", bad_range),
@@ -255,6 +337,14 @@ test "a bad option is refused by name" with scenarios {
     ("9 --across 9, 7, 7", "--across must be lengths from 3 to 9, separated by commas alone"),
     ("9 --across 9,7 7", "too many arguments for WIDTH: expected 1"),
     ("7 --across 7 --across 3", "--across was given twice"),
+    ("5 --black-at 6,3", "--black-at is outside the grid"),
+    ("--black-at 3,6 5", "--black-at is outside the grid"),
+    ("9 --black-at 10,3", bad_square),
+    ("5 --black-at 0,3", bad_square),
+    ("5 --black-at -1,3", bad_square),
+    ("5 --black-at 3", bad_square),
+    ("5 --black-at", "--black-at needs a value after it: ROW,COLUMN"),
+    ("5 --black-at 1,3 --black-at 3,1", "--black-at was given twice"),
     ("--list 7 --list", "--list was given twice"),
     ("5 --limit 3", "--limit needs --list"),
     ("5 --list --limit 0", "--limit must be a whole number, 1 or more"),
@@ -276,13 +366,14 @@ test "the help describes each option, and how mirrors, flips, turns and edges co
       Counts the symmetric crossword patterns of a square grid, by their number of words.
       A pattern and its left-right mirror image count once. Diagonal flips and quarter turns count
       separately. All-black edges are allowed, but the all-black grid isn't counted.
-        WIDTH               squares along each side, 1 to 9
-        --words N|LOW-HIGH  only patterns with N words, or with LOW to HIGH
-        --max-black N       only patterns with at most N black squares
-        --full-size         only patterns with no all-black edge
-        --across LENGTHS    only patterns with a separate across word of each length, as in 9,7,7
-        --list              draw the patterns in place of the table, fewest black squares first
-        --limit N           with --list, draw only the first N
+        WIDTH                  squares along each side, 1 to 9
+        --words N|LOW-HIGH     only patterns with N words, or with LOW to HIGH
+        --max-black N          only patterns with at most N black squares
+        --full-size            only patterns with no all-black edge
+        --across LENGTHS       only patterns with a separate across word of each length, as in 9,7,7
+        --black-at ROW,COLUMN  only patterns with that square black, where 1,1 is the top left
+        --list                 draw the patterns in place of the table, fewest black squares first
+        --limit N              with --list, draw only the first N
         -h, --help
       """
 
