@@ -54,6 +54,11 @@ fn read_options() -> Options {
       fail cli.invalid("gridcount", "--across {arguments.bad_lengths}")
     }
 
+    // It would also blame WIDTH for `--black-at 1, 5`, and for `--black-at 9` with no other number.
+    if e.reason is not :help and has_bad_square(Env.args()) {
+      fail cli.invalid("gridcount", "--black-at {arguments.bad_square}")
+    }
+
     fail e
   }
 
@@ -71,6 +76,20 @@ fn read_options() -> Options {
 fn has_bad_lengths(words: [system.Setting]) -> Bool {
   at = words.find_where(word => word == "--across") else return false
   words.get(at + 1) is some(value) and Lengths.read(value) is none
+}
+
+fn has_bad_square(words: [system.Setting]) -> Bool {
+  for at, word in words {
+    value = if word == "--black-at" {
+      words.get(at + 1).map(next => next[..])
+    } else {
+      word.strip_prefix("--black-at=")
+    }
+
+    if value is some(text) and Square.read(text) is none { return true }
+  }
+
+  false
 }
 
 // Lists the word counts that occur, each with its number of patterns.

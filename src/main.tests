@@ -343,6 +343,14 @@ test "a bad option is refused by name" with scenarios {
     ("5 --black-at 0,3", bad_square),
     ("5 --black-at -1,3", bad_square),
     ("5 --black-at 3", bad_square),
+    ("9 --black-at 1, 5", bad_square),
+    ("9 --black-at=1, 5", bad_square),
+    ("9 --black-at 1 5", bad_square),
+    ("--black-at 1 ,5", bad_square),
+    ("--black-at 9", bad_square),
+    ("9 --black-at --list", bad_square),
+    ("9 --black-at 1,5 7", "too many arguments for WIDTH: expected 1"),
+    ("--black-at=1,5", "too few arguments for WIDTH: expected 1"),
     ("5 --black-at", "--black-at needs a value after it: ROW,COLUMN"),
     ("5 --black-at 1,3 --black-at 3,1", "--black-at was given twice"),
     ("--list 7 --list", "--list was given twice"),
@@ -377,6 +385,7 @@ test "the help describes each option, and how mirrors, flips, turns and edges co
         -h, --help
       """
 
-    expect run_command(each("--help", "-h")) == CommandResult { stdout: "{expected}\n" }
+    expect run_command(each("--help", "-h", "9 --black-at 1 --help"))
+      == CommandResult { stdout: "{expected}\n" }
   })
 }
