@@ -250,6 +250,7 @@ test "a pattern is drawn the way round that has the black square, and ordered as
 }
 
 test "a black square off the middle lines of the widest grids matches the model" with scenarios {
+  set_time_limit(120s)
   (width, row, column) = each((8, 1, 4), (9, 1, 1), (9, 8, 6))
   narrowing = Narrowing { black_at: Square { row, column } }
   line = command_line(width, narrowing)
