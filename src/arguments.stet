@@ -84,6 +84,7 @@ pub Square is Shown, FromText {
   }
 }
 
+// Everything beyond the edge counts as black, so a square out there would rule no pattern out.
 pub fn Square.is_inside(self, width: Width) -> Bool { @row <= width and @column <= width }
 
 // A number that's too large for a Size is read as the largest one. That changes no answer, since

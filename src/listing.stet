@@ -17,6 +17,11 @@ pub fn listed_patterns(width: Width, narrowing: Narrowing) -> List<Pattern> {
     grid.width == width and definition.qualifies(grid) and definition.meets(grid, narrowing)
   }
 
+  // She never has to flip a drawing to get her black square.
+  claim if narrowing.black_at is some(square) and square.row <= width and square.column <= width {
+    every grid in result { drawn_rows(grid)[square.row - 1][square.column - 1] == '#' }
+  }
+
   // Everything that can be is listed exactly once, itself or as its mirror image.
   claim every grid: Pattern {
     if grid.width == width and definition.qualifies(grid) and definition.meets(grid, narrowing) {
