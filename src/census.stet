@@ -48,7 +48,6 @@ pub fn counted_patterns(width: Width, narrowing: Narrowing) -> Set<Pattern> {
     }
   } by {
     pattern.mirror_undoes_itself(grid)
-    mirrors.mirror_meets_the_same_options(grid, narrowing)
     if definition.qualifies(grid) { mirrors.mirror_qualifies_too(grid) }
   }
 
@@ -64,8 +63,6 @@ pub fn counted_patterns(width: Width, narrowing: Narrowing) -> Set<Pattern> {
   // None is counted again as its mirror image.
   claim every grid in result {
     if result.has(grid.mirrored()) { grid.mirrored() == grid }
-  } by {
-    pattern.shadings_never_tie(grid, grid.mirrored())
   }
 
   // The one that's kept is the whiter, unless that's white where a black square was asked for.
