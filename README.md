@@ -51,23 +51,36 @@ And this draws the first two, with `.` for white and `#` for black:
 
     Shown 2 of 194
 
+If a four-letter entry is to open the top row, the fifth square of that row has to be black:
+
+    $ tmp/gridcount 9 --black-at 1,5 --across 9,7,7 --words 26-30 --max-black 14
+    Words  Patterns
+       26        63
+       28        32
+    Total        95
+
 | Option | What it does |
 |-|-|
 | `--words N`, `--words LOW-HIGH` | Keeps patterns with that many words, both ends included. |
 | `--max-black N` | Keeps those with at most N black squares, counting any in all-black edges. |
 | `--full-size` | Keeps those with no all-black edge. |
 | `--across 9,7,7` | Keeps those with a separate across word of exactly each length, from 3 to 9. |
+| `--black-at ROW,COLUMN` | Keeps those with that square black, even in an all-black edge. `1,1` is the top left. |
 | `--list` | Draws the patterns in place of the table. |
 | `--limit N` | With `--list`, draws only the first N, where N is 1 or more. |
 
 Options go in any order, and a pattern has to meet all that are given. If none does, the total is 0.
-A missing or malformed value, an option given twice, or `--limit` without `--list` is refused with
-exit code 2, and a message that names the option.
+A missing or malformed value, a square outside the grid, an option given twice, or `--limit` without
+`--list` is refused with exit code 2, and a message that names the option.
 
 The list has the fewest black squares first. Ties go to the fewest words, and then to the *whiter*
 pattern, which is the one that's white at the first square where they differ, reading row by row. A
 pattern and its mirror image are listed once, drawn as the whiter of the two. The whole list for
 width 9 also takes about a tenth of a second.
+
+With `--black-at`, a pattern and its mirror image count once if either has that square black. If
+only one of them does, that one is drawn, even if the other is whiter, and it takes its place in the
+list as drawn. So every drawing has the black square just where you asked for it.
 
 ## What counts
 A pattern qualifies when it looks the same after a half turn, its white squares all connect through
@@ -85,7 +98,7 @@ shared sides, and each of them is in a word of at least three letters, both acro
 It decides the squares in reading order as far as the center, each with its partner under a half
 turn. It backtracks if that square, or the one to its left or above it, is left in too short a word.
 Each finished grid is checked against all three conditions, with a flood fill for pockets, and is
-counted if it meets the options, unless its mirror image is whiter.
+counted if it meets the options, unless its mirror image is whiter and meets them too.
 
 ## What's proved, and what's tested
 Proved for every width and all options, against the definitions in src/definition.stet:
@@ -94,14 +107,15 @@ Proved for every width and all options, against the definitions in src/definitio
   every option.
 - Two different patterns that mirror each other are never both counted.
 - The mirror image of a qualifying pattern qualifies too, has as many words and meets the same
-  options, so it doesn't matter which of the two is kept. Swapping top and bottom gives that same
-  image.
+  options, apart from `--black-at`. Swapping top and bottom gives that same image.
 - The table has one row for each word count that occurs, in rising order, and no row of 0 patterns.
   Each row's number is how many counted patterns have that many words.
 - The total is the number of patterns counted, and the rows add up to it.
 - With no limit, the list has as many patterns of each word count as the table says.
 - Every listed pattern qualifies and meets every option. With no limit, each pattern that does so is
-  listed exactly once, as the whiter of itself and its mirror image.
+  listed exactly once, as the whiter of itself and its mirror image, unless the whiter lacks the
+  square that `--black-at` asks for. Then it's listed as the other.
+- With `--black-at`, each listed pattern's rows have a `#` in that row and column.
 - The list is in the order given above. A limit keeps just its first N, and the last line gives the
   number shown and the table's total.
 - A pattern's rows are drawn with `.` for each white square and `#` for each black one.
@@ -114,14 +128,15 @@ Where the proofs stop, and only tests go on:
 - **The definitions.** The proofs take "connected" to mean that no group of white squares is sealed
   off from the rest, and count a word by its first square. At every width, the tests compare the
   patterns found, the table and the list with those of a model, which walks from square to square
-  and splits lines into words. Up to width 7, they do that with generated options too.
+  and splits lines into words. Up to width 7, they do that with generated options too, and
+  compare the list for every square that `--black-at` can name. At widths 8 and 9 they try three.
 - **Reading the arguments.** It isn't proved which command lines are accepted, or that the width and
   the options are read as they were typed. The tests try each width and option, the help, and the
   refusals of some bad arguments.
 - **Laying out the text.** It isn't proved that the text shows every row of the table, or that a
   pattern's rows come under a true heading. The tests compare the whole output at every width.
 - **Time and stack.** test/widest.sh runs the built program for the tables of widths 6 to 9 and the
-  whole list for width 9, and gives each ten seconds.
+  whole list for width 9, with and without `--black-at` at that width, and gives each ten seconds.
 
 The model (src/model.tests and src/stacking.tests) calls none of the program's code. It finds its
 patterns by stacking whole rows, and up to width 5 that's compared with trying every symmetric grid.
