@@ -48,6 +48,7 @@ pub fn counted_patterns(width: Width, narrowing: Narrowing) -> Set<Pattern> {
     }
   } by {
     pattern.mirror_undoes_itself(grid)
+    mirrors.mirror_meets_the_same_options(grid, narrowing)
     if definition.qualifies(grid) { mirrors.mirror_qualifies_too(grid) }
   }
 
@@ -67,16 +68,15 @@ pub fn counted_patterns(width: Width, narrowing: Narrowing) -> Set<Pattern> {
 
   // The one that's kept is the whiter, unless that's white where a black square was asked for.
   claim every grid in result { definition.is_the_one_to_draw(grid, narrowing) } by {
-    mirrors.mirror_meets_the_same_options(grid, narrowing)
     pattern.shadings_never_tie(grid, grid.mirrored())
     pattern.lesser_shading_is_whiter(grid, grid.mirrored())
   }
 
   var kept = Set<Pattern>()
   for grid in search.qualifying_patterns(width) {
-    if not narrowing.allows(grid) { continue }
     image = grid.mirrored()
-    if grid.shading() <= image.shading() or not narrowing.allows(image) { kept.add(grid) }
+    is_preferred = grid.shading() <= image.shading() or narrowing.lacks_black_square(image)
+    if is_preferred and narrowing.allows(grid) { kept.add(grid) }
   }
 
   prove every grid: Pattern {
@@ -85,7 +85,7 @@ pub fn counted_patterns(width: Width, narrowing: Narrowing) -> Set<Pattern> {
         and definition.qualifies(grid)
         and definition.meets(grid, narrowing)
         and (grid.shading() <= grid.mirrored().shading()
-          or not definition.meets(grid.mirrored(), narrowing)))
+          or narrowing.lacks_black_square(grid.mirrored())))
   }
 
   kept

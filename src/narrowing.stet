@@ -15,12 +15,17 @@ pub data Narrowing {
 pub fn Narrowing.allows(self, grid: Pattern) -> Bool {
   claim result == definition.meets(grid, self)
 
-  if @black_at is some(square) and grid.is_white(square.row - 1, square.column - 1) { return false }
+  if @lacks_black_square(grid) { return false }
   if @words is some(range) and not (range.low <= grid.word_count() <= range.high) { return false }
   if @max_black is some(most) and grid.black_count() > most { return false }
   if @full_size and not is_full_size(grid) { return false }
   if @across is some(lengths) and not has_across_words(grid, lengths) { return false }
   true
+}
+
+// This is the only option that a pattern can meet when its mirror image doesn't.
+pub fn Narrowing.lacks_black_square(self, grid: Pattern) -> Bool {
+  @black_at is some(square) and grid.is_white(square.row - 1, square.column - 1)
 }
 
 fn has_across_words(grid: Pattern, lengths: Lengths) -> Bool {
