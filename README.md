@@ -101,40 +101,47 @@ Each finished grid is checked against all three conditions, with a flood fill fo
 counted if it meets the options, unless its mirror image is whiter and meets them too.
 
 ## What's proved, and what's tested
-Proved for every width and all options, against the definitions in src/definition.stet:
+These are proved for every width and all options.
+
+Which patterns count:
 - No qualifying pattern that meets the options is missed: either it or its mirror image is counted.
 - Every counted pattern qualifies, so none has a sealed-off pocket or a short word, and it meets
   every option.
 - Two different patterns that mirror each other are never both counted.
 - The mirror image of a qualifying pattern qualifies too, has as many words and meets the same
   options, apart from `--black-at`. Swapping top and bottom gives that same image.
+
+The table and the list, before they're laid out as text:
 - The table has one row for each word count that occurs, in rising order, and no row of 0 patterns.
   Each row's number is how many counted patterns have that many words.
 - The total is the number of patterns counted, and the rows add up to it.
 - With no limit, the list has as many patterns of each word count as the table says.
-- Every listed pattern qualifies and meets every option. With no limit, each pattern that does so is
-  listed exactly once, as the whiter of itself and its mirror image, unless the whiter lacks the
-  square that `--black-at` asks for. Then it's listed as the other.
-- With `--black-at`, each listed pattern's rows have a `#` in that row and column.
+- Every listed pattern qualifies and meets every option, so it's black where `--black-at` asks.
+- With no limit, every qualifying pattern that meets the options is listed exactly once, itself or
+  as its mirror image. If both meet the options, the whiter is listed.
 - The list is in the order given above. A limit keeps just its first N, and the last line gives the
   number shown and the table's total.
-- A pattern's rows are drawn with `.` for each white square and `#` for each black one.
-- Once the arguments have been read, the command prints their table or list and nothing else.
-- If the arguments are refused, it prints nothing on standard output, and exits with code 2.
-- Working out the table or the list, and laying it out, always end.
-- The command can only crash by running out of stack or memory, or if its output can't be written.
+- Each row of a pattern has `.` for a white square and `#` for a black one.
 
-Where the proofs stop, and only tests go on:
-- **The definitions.** The proofs take "connected" to mean that no group of white squares is sealed
-  off from the rest, and count a word by its first square. At every width, the tests compare the
-  patterns found, the table and the list with those of a model, which walks from square to square
-  and splits lines into words. Up to width 7, they do that with generated options too, and
-  compare the list for every square that `--black-at` can name. At widths 8 and 9 they try three.
-- **Reading the arguments.** It isn't proved which command lines are accepted, or that the width and
-  the options are read as they were typed. The tests try each width and option, the help, and the
-  refusals of some bad arguments.
-- **Laying out the text.** It isn't proved that the text shows every row of the table, or that a
-  pattern's rows come under a true heading. The tests compare the whole output at every width.
+The command:
+- If the arguments are accepted, it prints one table or list and nothing else.
+- If they're refused, it prints nothing on standard output, and exits with code 2.
+- Working out the table or the list, and laying it out, always end.
+- It can only crash by running out of stack or memory, or if its output can't be written.
+
+These are only tested:
+- **Using the options that you typed.** It isn't proved which command lines are accepted, that
+  they're read correctly, or that each option is then passed on to the search. The tests try each
+  width and option, the help, and the refusals of some bad arguments.
+- **Laying out the text.** It isn't proved that the printed table shows every row unchanged, or that
+  each drawing shows the listed pattern, the right way round and under a true heading. The tests
+  compare the whole output at every width.
+- **That the definitions say what's meant.** The proofs take "connected" to mean that no group of
+  white squares is sealed off from the rest (src/definition.stet), and count a word by its first
+  square. At every width, the tests compare the patterns found, the table and the list with those of
+  a model, which walks from square to square and splits lines into words. Up to width 7, they also
+  try generated options, and the list for every square that `--black-at` can name. They try one such
+  square at width 8, and two at width 9.
 - **Time and stack.** test/widest.sh runs the built program for the tables of widths 6 to 9 and the
   whole list for width 9, with and without `--black-at` at that width, and gives each ten seconds.
 
