@@ -367,6 +367,17 @@ test "a bad option is refused by name" with scenarios {
   })
 }
 
+fn refused(problem: Str) -> CommandResult {
+  CommandResult { exit_code: 2, stderr: "gridcount: {problem} (see --help)\n" }
+}
+
+test "a width that's too large isn't blamed on --black-at" with scenarios {
+  arguments = each("15 --black-at 1,12", "--black-at 8,10 11", "15 --black-at 1,5")
+  scenarios.run(main, autostart: false, () => {
+    expect run_command(arguments) == refused("WIDTH must be 1 to 9")
+  })
+}
+
 test "the help describes each option, and how mirrors, flips, turns and edges count"
     with scenarios {
   scenarios.run(main, autostart: false, () => {
