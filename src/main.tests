@@ -1,6 +1,7 @@
 import server/scenarios { CommandResult, run_command }
 import ./arguments { Length }
 import ./stacking
+import ./typing { BadWidth, Given }
 
 test "the table lists word counts in order, and then the total" with scenarios {
   scenarios.run(main, autostart: false, () => {
@@ -375,6 +376,18 @@ test "a width that's too large isn't blamed on --black-at" with scenarios {
   arguments = each("15 --black-at 1,12", "--black-at 8,10 11", "15 --black-at 1,5")
   scenarios.run(main, autostart: false, () => {
     expect run_command(arguments) == refused("WIDTH must be 1 to 9")
+  })
+}
+
+test "a lone integer outside 1 to 9 is blamed, whatever values the options have" (
+  options: List<Given>,
+  gap: Size,
+) with scenarios {
+  scenarios.run(main, autostart: false, () => {
+    for width in BadWidth.all {
+      line = typing.line(typing.once_each(options), [(width.spelling, gap)])
+      expect run_command(line) == refused("WIDTH must be 1 to 9")
+    }
   })
 }
 
