@@ -6,7 +6,7 @@ import ./arguments { Lengths, Limit, Range, Square, Whole }
 import ./census
 import ./listing
 import ./narrowing { Narrowing }
-import ./pattern { Width }
+import ./pattern { Width, max_width }
 
 // Counts the symmetric crossword patterns of a square grid, by their number of words.
 // A pattern and its left-right mirror image count once. Diagonal flips and quarter turns count
@@ -49,17 +49,7 @@ fn read_options() -> Options {
   claim if succeeds { cli.read<Options> returned result }
 
   options = cli.read<Options>("gridcount", reject_repeats: true) catch e {
-    // `--across 9, 7` leaves a stray 7, which std/cli would blame on WIDTH.
-    if e.reason is :too_many and has_bad_lengths(Env.args()) {
-      fail cli.invalid("gridcount", "--across {arguments.bad_lengths}")
-    }
-
-    // It would also blame WIDTH for `--black-at 1, 5`, and for `--black-at 9` with no other number.
-    if e.reason is not :help and has_bad_square(Env.args()) {
-      fail cli.invalid("gridcount", "--black-at {arguments.bad_square}")
-    }
-
-    fail e
+    fail refusal(e, Env.args())
   }
 
   // `reject_repeats` only covers the options that take a value. By now, an argument that looks
@@ -71,6 +61,62 @@ fn read_options() -> Options {
   }
 
   options
+}
+
+// Chooses which fault to report, for a command line that std/cli has refused with `error`.
+fn refusal(take error: cli.Error, words: [system.Setting]) -> cli.Error {
+  // There's no telling whether what follows a misspelled option was meant as its value.
+  if error.reason is :unknown_option | :two_dashes { return error }
+
+  if loose_arguments(words.map(word => word[..])) is [width] and is_out_of_range(width) {
+    return cli.invalid("gridcount", "WIDTH must be 1 to {max_width}")
+  }
+
+  // `--across 9, 7` leaves a stray 7, which std/cli would blame on WIDTH.
+  if error.reason is :too_many and has_bad_lengths(words) {
+    return cli.invalid("gridcount", "--across {arguments.bad_lengths}")
+  }
+
+  // It would also blame WIDTH for `--black-at 1, 5`, and for `--black-at 9` with no other number.
+  if has_bad_square(words) {
+    return cli.invalid("gridcount", "--black-at {arguments.bad_square}")
+  }
+
+  error
+}
+
+// True for an integer that isn't a width, however many digits it has.
+fn is_out_of_range(width: Str) -> Bool {
+  number = width.parse_int() catch e { return e is not :malformed }
+  Width.of(number) is none
+}
+
+// Finds the arguments that are neither an option nor an option's value. It asks std/cli what each
+// one is, so that the two agree on such arguments as `-3` and `-`.
+fn loose_arguments(words: [Str]) -> List<Str> {
+  end = words.find("--") else words.size
+  var loose = List<Str>(), at = 0
+  while at < end {
+    size = if at + 1 < end and takes_value(words[at], words[at + 1]) { 2 } else { 1 }
+    if fault_in([words[at]])?.reason is some(:too_many) { loose.push(words[at]) }
+    at += size
+  }
+
+  if end < words.size { loose.extend(words[end + 1..]) }
+  loose
+}
+
+fn takes_value(word: Str, next: Str) -> Bool {
+  fault_in([word])?.reason is some(:missing_value)
+    and fault_in([word, next])?.reason is not some(:value_starts_with_dash)
+}
+
+// Returns what std/cli finds wrong with `words` by themselves. They're read after the widest width
+// and `--list`, which every good value goes with.
+fn fault_in(words: [Str]) -> cli.Error? {
+  widest = "{max_width}"
+  _ = cli.parse<Options>("gridcount", [widest[..], "--list"] + words) catch e { return e }
+  none
 }
 
 fn has_bad_lengths(words: [system.Setting]) -> Bool {

@@ -391,6 +391,22 @@ test "a lone integer outside 1 to 9 is blamed, whatever values the options have"
   })
 }
 
+test "the width is blamed only when it's the one loose argument" with scenarios {
+  (arguments, problem) = each(
+    ("--black-at 1,12 -- 15", "WIDTH must be 1 to 9"),
+    ("15 --black-at 1,12 --", "WIDTH must be 1 to 9"),
+    ("--black-at --list 15", "WIDTH must be 1 to 9"),
+    ("15 -- 15", "too many arguments for WIDTH: expected 1"),
+    ("--words 26", "too few arguments for WIDTH: expected 1"),
+    ("99999999999999999999999x", "WIDTH has to be an integer"),
+    ("--word 26", "unknown option --word. Did you mean --words?"),
+    ("-words 26", "--words needs two dashes (or write each letter as a separate option)"),
+    ("15 --black-at 1,12 --bogus", "unknown option --bogus"),
+  )
+
+  scenarios.run(main, autostart: false, () => { expect run_command(arguments) == refused(problem) })
+}
+
 test "the help describes each option, and how mirrors, flips, turns and edges count"
     with scenarios {
   scenarios.run(main, autostart: false, () => {
