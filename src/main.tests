@@ -317,9 +317,12 @@ test "a narrowed table and list match the model's" (
   })
 }
 
+const bad_range = "--words must be N or LOW-HIGH, in whole numbers with LOW at most HIGH"
+
+const bad_square =
+  "--black-at must be ROW,COLUMN, each from 1 to the width, separated by a comma alone"
+
 test "a bad option is refused by name" with scenarios {
-  bad_range = "--words must be N or LOW-HIGH, in whole numbers with LOW at most HIGH"
-  bad_square = "--black-at must be ROW,COLUMN, each from 1 to the width, separated by a comma alone"
   (arguments, problem) = each(
     ("7 --words 14-12", bad_range),
     ("7 --words -3", bad_range),
@@ -402,6 +405,23 @@ test "the width is blamed only when it's the one loose argument" with scenarios 
     ("--word 26", "unknown option --word. Did you mean --words?"),
     ("-words 26", "--words needs two dashes (or write each letter as a separate option)"),
     ("15 --black-at 1,12 --bogus", "unknown option --bogus"),
+  )
+
+  scenarios.run(main, autostart: false, () => { expect run_command(arguments) == refused(problem) })
+}
+
+test "a malformed value with a space in it isn't blamed on the width" with scenarios {
+  (arguments, problem) = each(
+    ("9 --words 26- 30", bad_range),
+    ("9 --words 26, 28", bad_range),
+    ("9 --words= 26", bad_range),
+    ("9 --across=9, 7, 7", "--across must be lengths from 3 to 9, separated by commas alone"),
+    ("9 --max-black 1, 4", "--max-black must be a whole number, 0 or more"),
+    ("--max-black 1, 4 9", "--max-black must be a whole number, 0 or more"),
+    ("9 --list --limit 1, 000", "--limit must be a whole number, 1 or more"),
+    // These values are good, so what follows them is only a stray argument.
+    ("9 --across 9 7 7", "too many arguments for WIDTH: expected 1"),
+    ("9 --words 26 - 30", "too many arguments for WIDTH: expected 1"),
   )
 
   scenarios.run(main, autostart: false, () => { expect run_command(arguments) == refused(problem) })
