@@ -1,7 +1,7 @@
 import server/scenarios { CommandResult, run_command }
 import ./arguments { Length }
 import ./stacking
-import ./typing { BadWidth, Given }
+import ./typing { BadValue, BadWidth, Given, Loose, Option }
 
 test "the table lists word counts in order, and then the total" with scenarios {
   scenarios.run(main, autostart: false, () => {
@@ -425,6 +425,40 @@ test "a malformed value with a space in it isn't blamed on the width" with scena
   )
 
   scenarios.run(main, autostart: false, () => { expect run_command(arguments) == refused(problem) })
+}
+
+test "a malformed value is blamed on its option, whichever that is" with scenarios {
+  option = each(Option.all)
+  is_joined = each(false, true)
+  loose: List<Loose> = each([], [:good_width], [:word], [:good_width, :bad_width(:ten)])
+  scenarios.run(main, autostart: false, () => {
+    for bad_value in BadValue.all {
+      options = [Given { option, bad_value, is_joined }]
+      for gap in 0..=1 {
+        line = typing.line(options, loose.map(argument => (argument.spelling(), Size(gap))))
+        expect run_command(line) == refused(typing.problems(options, loose)[0])
+      }
+    }
+  })
+}
+
+type FewLoose = List<(Loose, Size)> where it.size <= 3
+
+test "a refusal names the fault that comes first, in any mix of options and loose arguments" (
+  drawn: List<Given>,
+  loose: FewLoose,
+) with scenarios {
+  options = typing.once_each(drawn)
+  line = typing.line(options, loose.map(((argument, gap)) => (argument.spelling(), gap)))
+  problems = typing.problems(options, loose.map(((argument, _)) => argument))
+  scenarios.run(main, autostart: false, () => {
+    outcome = run_command(line)
+    if problems.is_empty() {
+      expect outcome.exit_code == 0
+    } else {
+      expect problems.map(problem => refused(problem)).has(outcome)
+    }
+  })
 }
 
 test "the help describes each option, and how mirrors, flips, turns and edges count"

@@ -13,6 +13,16 @@ pub table Option | spelling: Str | good_value: Str? {
   limit          | "--limit"     | "20"
 }
 
+// What a refusal says after the name of an option whose value is malformed.
+table form(option: Option) -> Str {
+  :words              => "must be N or LOW-HIGH, in whole numbers with LOW at most HIGH"
+  :max_black          => "must be a whole number, 0 or more"
+  :across             => "must be lengths from 3 to 9, separated by commas alone"
+  :black_at           => "must be ROW,COLUMN, each from 1 to the width, separated by a comma alone"
+  :limit              => "must be a whole number, 1 or more"
+  :full_size or :list => "doesn't take a value"
+}
+
 // Each of these is malformed whichever option it's given to.
 pub table BadValue | spelling: Str {
   empty            | ""
@@ -34,6 +44,17 @@ pub table BadWidth | spelling: Str {
   negative         | "-3"
   huge             | "99999999999999999999999"
   huge_negative    | "-99999999999999999999999"
+}
+
+pub type Loose = good_width | bad_width(BadWidth) | word | dash
+
+pub fn Loose.spelling(self) -> Str {
+  match self {
+    :good_width => "3"
+    :bad_width(width) => width.spelling
+    :word => "7,"
+    :dash => "-"
+  }
 }
 
 pub data Given { option: Option, bad_value: BadValue?, is_joined: Bool }
@@ -61,4 +82,23 @@ pub fn line(options: [Given], loose: [(Str, Size)]) -> Text {
   var pieces = options.map(given => given.arguments())
   for (argument, gap) in loose { pieces.insert(gap % (pieces.size + 1), [argument]) }
   pieces.flat_map(piece => piece.map(argument => shlex.quote(argument))).join(" ")
+}
+
+// The messages that may be given, any one of which will do. There are none if the line is good.
+pub fn problems(options: [Given], loose: [Loose]) -> List<Text> {
+  if loose is [:bad_width(_)] { return ["WIDTH must be 1 to 9"] }
+
+  malformed = options.filter(given => given.bad_value is not none).map(given => given.option)
+  if not malformed.is_empty() {
+    return malformed.map(option => "{option.spelling} {form(option)}")
+  }
+
+  named = options.map(given => given.option)
+  match loose {
+    [] => ["too few arguments for WIDTH: expected 1"]
+    [:good_width] if named.has(:limit) and not named.has(:list) => ["--limit needs --list"]
+    [:good_width] => []
+    [_] => ["WIDTH has to be an integer"]
+    else => ["too many arguments for WIDTH: expected 1"]
+  }
 }
