@@ -49,10 +49,8 @@ pub type Length = Int where 3 <= it <= max_width
 // Maps each word length that was given to the number of times that it was.
 pub data Lengths { times: Map<Length, Int> }
 
-pub const bad_lengths: Literal = "must be lengths from 3 to 9, separated by commas alone"
-
 pub Lengths is Shown, FromText {
-  misfit = bad_lengths
+  misfit = "must be lengths from 3 to 9, separated by commas alone"
 
   fn text(self) -> Text {
     @times.entry_list().flat_map(each => List.filled(each.value, "{each.key}")).join(",")

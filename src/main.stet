@@ -1,6 +1,5 @@
 import cli
 import io
-import system
 import unicode
 import ./arguments { Lengths, Limit, Range, Square, Whole }
 import ./census
@@ -49,7 +48,7 @@ fn read_options() -> Options {
   claim if succeeds { cli.read<Options> returned result }
 
   options = cli.read<Options>("gridcount", reject_repeats: true) catch e {
-    fail refusal(e, Env.args())
+    fail refusal(e, Env.args().map(word => word[..]))
   }
 
   // `reject_repeats` only covers the options that take a value. By now, an argument that looks
@@ -63,22 +62,24 @@ fn read_options() -> Options {
   options
 }
 
-// Chooses which fault to report, for a command line that std/cli has refused with `error`.
-fn refusal(take error: cli.Error, words: [system.Setting]) -> cli.Error {
+// Chooses which fault to report, for a command line that std/cli has refused with `error`. It
+// counts the loose arguments before it reads any value, so it would blame WIDTH for
+// `9 --words 26- 30`.
+fn refusal(take error: cli.Error, words: [Str]) -> cli.Error {
   // There's no telling whether what follows a misspelled option was meant as its value.
   if error.reason is :unknown_option | :two_dashes { return error }
 
-  if loose_arguments(words.map(word => word[..])) is [width] and is_out_of_range(width) {
+  parts = take_apart(words)
+  if parts.loose is [width] and is_out_of_range(width) {
     return cli.invalid("gridcount", "WIDTH must be 1 to {max_width}")
   }
 
-  // `--across 9, 7` leaves a stray 7, which std/cli would blame on WIDTH.
-  if error.reason is :too_many and has_bad_lengths(words) {
-    return cli.invalid("gridcount", "--across {arguments.bad_lengths}")
+  for option in parts.options {
+    if fault_in(option) is some(fault) and fault.reason is :invalid { return fault }
   }
 
-  // It would also blame WIDTH for `--black-at 1, 5`, and for `--black-at 9` with no other number.
-  if has_bad_square(words) {
+  // The usual advice, to join the value to its option, is no help: no square starts with a dash.
+  if error.reason is :value_starts_with_dash and error.name == "--black-at" {
     return cli.invalid("gridcount", "--black-at {arguments.bad_square}")
   }
 
@@ -91,20 +92,31 @@ fn is_out_of_range(width: Str) -> Bool {
   Width.of(number) is none
 }
 
-// Finds the arguments that are neither an option nor an option's value. It asks std/cli what each
-// one is, so that the two agree on such arguments as `-3` and `-`.
-fn loose_arguments(words: [Str]) -> List<Str> {
+data Parts {
+  options: List<[Str]>,  // each option, along with any value
+  loose: List<Str>,      // the arguments that are neither an option nor an option's value
+}
+
+// Asks std/cli what each argument is, so that the two agree on such arguments as `-3` and `-`.
+fn take_apart(words: [Str]) -> Parts {
   end = words.find("--") else words.size
-  var loose = List<Str>(), at = 0
+  var parts = Parts { options: [], loose: [] }, at = 0
   while at < end {
     size = if at + 1 < end and takes_value(words[at], words[at + 1]) { 2 } else { 1 }
-    if fault_in([words[at]])?.reason is some(:too_many) { loose.push(words[at]) }
+    if is_loose(words[at]) {
+      parts.loose.push(words[at])
+    } else {
+      parts.options.push(words[at..at + size])
+    }
+
     at += size
   }
 
-  if end < words.size { loose.extend(words[end + 1..]) }
-  loose
+  if end < words.size { parts.loose.extend(words[end + 1..]) }
+  parts
 }
+
+fn is_loose(word: Str) -> Bool { fault_in([word])?.reason is some(:too_many) }
 
 fn takes_value(word: Str, next: Str) -> Bool {
   fault_in([word])?.reason is some(:missing_value)
@@ -117,25 +129,6 @@ fn fault_in(words: [Str]) -> cli.Error? {
   widest = "{max_width}"
   _ = cli.parse<Options>("gridcount", [widest[..], "--list"] + words) catch e { return e }
   none
-}
-
-fn has_bad_lengths(words: [system.Setting]) -> Bool {
-  at = words.find_where(word => word == "--across") else return false
-  words.get(at + 1) is some(value) and Lengths.read(value) is none
-}
-
-fn has_bad_square(words: [system.Setting]) -> Bool {
-  for at, word in words {
-    value = if word == "--black-at" {
-      words.get(at + 1).map(next => next[..])
-    } else {
-      word.strip_prefix("--black-at=")
-    }
-
-    if value is some(text) and Square.read(text) is none { return true }
-  }
-
-  false
 }
 
 // Lists the word counts that occur, each with its number of patterns.

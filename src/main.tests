@@ -461,6 +461,15 @@ test "a refusal names the fault that comes first, in any mix of options and loos
   })
 }
 
+test "whatever follows -- is loose, even if it's spelled like an option" with scenarios {
+  option = each(Option.all)
+  scenarios.run(main, autostart: false, () => {
+    expect run_command("9 -- {option.spelling} x")
+      == refused("too many arguments for WIDTH: expected 1")
+    expect run_command("9 --words 26- -- {option.spelling}") == refused(bad_range)
+  })
+}
+
 test "the help describes each option, and how mirrors, flips, turns and edges count"
     with scenarios {
   scenarios.run(main, autostart: false, () => {
