@@ -22,8 +22,12 @@
    image, unless the limit cuts it off.
 9. The table and the whole list for width 9 come while I wait, with or without `--black-at`.
 10. Without `--black-at`, each pair of mirror images is drawn as the whiter of the two.
+11. A refusal names something that's really wrong with what I typed, in the order that README.md
+    gives.
+12. Every refusal has exit code 2, one line of message, and nothing on standard output.
 
 ## Other rules
 - A number in an option's value is written in digits alone, with no sign, and may have leading zeros.
 - No number is too large for `--words`, `--max-black` or `--limit`.
 - A flag that's given twice is refused, just as an option with a value is.
+- Everything after `--` is a loose argument, even if it's spelled like an option.

@@ -70,8 +70,8 @@ If a four-letter entry is to open the top row, the fifth square of that row has 
 | `--limit N` | With `--list`, draws only the first N, where N is 1 or more. |
 
 Options go in any order, and a pattern has to meet all that are given. If none does, the total is 0.
-A missing or malformed value, a square outside the grid, an option given twice, or `--limit` without
-`--list` is refused with exit code 2, and a message that names the option.
+A value follows its option after a space or `=`, and has no spaces in it. Whatever follows a space
+is read as another argument, so write `--across 9,7,7` and not `--across 9, 7, 7`.
 
 The list has the fewest black squares first. Ties go to the fewest words, and then to the *whiter*
 pattern, which is the one that's white at the first square where they differ, reading row by row. A
@@ -81,6 +81,20 @@ width 9 also takes about a tenth of a second.
 With `--black-at`, a pattern and its mirror image count once if either has that square black. If
 only one of them does, that one is drawn, even if the other is whiter, and it takes its place in the
 list as drawn. So every drawing has the black square just where you asked for it.
+
+## When a command is refused
+A missing or malformed value, a square outside the grid, an unknown option, an option given twice,
+or `--limit` without `--list` is refused, as is anything but one width from 1 to 9. A refusal has
+exit code 2, one line of message, and nothing on standard output.
+
+An argument is *loose* if it's neither an option nor an option's value. The message is about the
+first of these that applies, though an unknown option may be reported ahead of them:
+
+1. There's exactly one loose argument, and it's an integer outside 1 to 9. `15 --black-at 1,12` gets
+   `WIDTH must be 1 to 9`.
+2. An option's value is malformed. `9 --words 26- 30` is told the form that `--words` takes.
+3. Something else is wrong. `9 --across 9 7 7` gets `too many arguments for WIDTH`, since the value
+   `9` is good and each `7` is loose.
 
 ## What counts
 A pattern qualifies when it looks the same after a half turn, its white squares all connect through
@@ -133,6 +147,8 @@ These are only tested:
 - **Using the options that you typed.** It isn't proved which command lines are accepted, that
   they're read correctly, or that each option is then passed on to the search. The tests try each
   width and option, the help, and the refusals of some bad arguments.
+- **What a refusal says.** The tests compare the whole message with the order given above, for each
+  option with malformed values, and for generated mixes of options and loose arguments.
 - **Laying out the text.** It isn't proved that the printed table shows every row unchanged, or that
   each drawing shows the listed pattern, the right way round and under a true heading. The tests
   compare the whole output at every width.

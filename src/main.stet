@@ -62,9 +62,8 @@ fn read_options() -> Options {
   options
 }
 
-// Chooses which fault to report, for a command line that std/cli has refused with `error`. It
-// counts the loose arguments before it reads any value, so it would blame WIDTH for
-// `9 --words 26- 30`.
+// Chooses which fault to report, for a command line that was refused with `error`. std/cli counts
+// the loose arguments before it reads any value, so it would blame WIDTH for `9 --words 26- 30`.
 fn refusal(take error: cli.Error, words: [Str]) -> cli.Error {
   // There's no telling whether what follows a misspelled option was meant as its value.
   if error.reason is :unknown_option | :two_dashes { return error }
