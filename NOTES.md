@@ -1,11 +1,5 @@
 # Notes
 
-## Open questions
-- Which mirror image does `--black-at` look at? The ticket doesn't say, and its examples all ask for
-  squares in the middle row or column, where the two agree. To keep rules 1, 4 and 7, a pair counts
-  once if either of them has that square black. If only one does, it's the one that's drawn, even
-  if the other is whiter, and it takes its place in the list as drawn.
-
 ## Rules that must always hold
 1. No qualifying pattern that meets the options is missed, even if its mirror image doesn't meet
    them.
@@ -25,6 +19,8 @@
 11. A refusal names something that's really wrong with what I typed, in the order that README.md
     gives.
 12. Every refusal has exit code 2, one line of message, and nothing on standard output.
+13. With `--black-at`, a pattern and its mirror image count once if either has that square black. If
+    only one does, that one is drawn, and takes its place in the list as drawn.
 
 ## Other rules
 - A number in an option's value is written in digits alone, with no sign, and may have leading zeros.
