@@ -61,6 +61,15 @@ test "--words narrows the table and its total, before or after the width" with s
   })
 }
 
+test "a value may be joined to its option, and the width may follow --" with scenarios {
+  scenarios.run(main, autostart: false, () => {
+    expect run_command("--words=006-08 --max-black=9999999999999999999999999 -- 5")
+      == CommandResult {
+        stdout: "Words  Patterns\n    6         1\n    8         2\nTotal         3\n",
+      }
+  })
+}
+
 test "--full-size leaves out the patterns with an all-black edge" with scenarios {
   scenarios.run(main, autostart: false, () => {
     expected = """
@@ -250,6 +259,20 @@ test "a pattern is drawn the way round that has the black square, and ordered as
   })
 }
 
+test "each drawing has the black square, though it's off the middle lines" with scenarios {
+  scenarios.run(main, autostart: false, () => {
+    entries = [
+      "12 words, 4 black\n##....\n......\n......\n......\n......\n....##\n\n",
+      "12 words, 6 black\n##....\n#.....\n......\n......\n.....#\n....##\n\n",
+      "12 words, 6 black\n##...#\n......\n......\n......\n......\n#...##\n\n",
+      "12 words, 6 black\n###...\n......\n......\n......\n......\n...###\n\n",
+    ]
+
+    expect run_command("6 --black-at 1,2 --max-black 6 --list")
+      == CommandResult { stdout: "{entries.join("")}Shown 4 of 4\n" }
+  })
+}
+
 test "a black square off the middle lines of the widest grids matches the model" with scenarios {
   set_time_limit(120s)
   (width, row, column) = each((8, 1, 4), (9, 1, 1), (9, 8, 6))
@@ -373,6 +396,28 @@ test "a bad option is refused by name" with scenarios {
 
 fn refused(problem: Str) -> CommandResult {
   CommandResult { exit_code: 2, stderr: "gridcount: {problem} (see --help)\n" }
+}
+
+test "a repeated flag is blamed only if nothing else is wrong, and --full-size before --list"
+    with scenarios {
+  (arguments, problem) = each(
+    ("--full-size 5 --full-size", "--full-size was given twice"),
+    ("5 --list --list --full-size --full-size", "--full-size was given twice"),
+    ("5 --full-size --full-size --list --list", "--full-size was given twice"),
+    ("5 --max-black 5 --list --full-size --list", "--list was given twice"),
+    ("15 --list --list", "WIDTH must be 1 to 9"),
+    ("5 --full-size --full-size --limit 3", "--limit needs --list"),
+    ("5 --list -- --list", "too many arguments for WIDTH: expected 1"),
+  )
+
+  scenarios.run(main, autostart: false, () => { expect run_command(arguments) == refused(problem) })
+}
+
+test "a value may be the same as the width, or as another value" with scenarios {
+  scenarios.run(main, autostart: false, () => {
+    expect run_command("5 --across 5 --max-black 5")
+      == CommandResult { stdout: "Words  Patterns\n   10         5\nTotal         5\n" }
+  })
 }
 
 test "a width that's too large isn't blamed on --black-at" with scenarios {
