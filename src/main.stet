@@ -1,11 +1,10 @@
 import cli
 import io
-import unicode
 import ./arguments { Lengths, Limit, Range, Square, Whole }
-import ./census
 import ./listing
 import ./narrowing { Narrowing }
 import ./pattern { Width, max_width }
+import ./tabulation
 
 // Counts the symmetric crossword patterns of a square grid, by their number of words.
 // A pattern and its left-right mirror image count once. Diagonal flips and quarter turns count
@@ -130,43 +129,11 @@ fn fault_in(words: [Str]) -> cli.Error? {
   none
 }
 
-// Lists the word counts that occur, each with its number of patterns.
-fn in_order(counts: Map<Int, Int>) -> List<MapEntry<Int, Int>> {
-  claim every row in result { counts.get(row.key) == row.value }
-  claim every words, _ in counts { result.any(row => row.key == words) }
-  claim every at in 1..result.size { result[at - 1].key < result[at].key }
-
-  counts.entry_list().sorted_by(each => each.key)
-}
-
-fn table_cells(width: Width, narrowing: Narrowing) -> List<List<Text>> {
-  claim never panics except ["deep recursion"]
-  claim terminates
-  claim result
-    == [["Words", "Patterns"]]
-      + in_order(census.count_by_words(width, narrowing)).map(row => ["{row.key}", "{row.value}"])
-      + [["Total", "{census.counted_patterns(width, narrowing).size}"]]
-
-  counts = census.count_by_words(width, narrowing)
-  var rows: List<List<Text>> = [["Words", "Patterns"]]
-  for entry in in_order(counts) { rows.push(["{entry.key}", "{entry.value}"]) }
-
-  prove every at in 0..=counts.size { 0 <= counts.values()[..at].sum() <= counts.values().sum() }
-  rows.push(["Total", "{counts.values().sum()}"])
-  rows
-}
-
-fn lay_out(cells: [List<Text>]) -> Text {
-  claim terminates
-
-  unicode.format_table(cells, [:right, :right]).trim_end()
-}
-
 fn answer(options: Options) -> Text {
   if options.list {
     listing.list_text(options.width, options.narrowing(), options.limit?.value)
   } else {
-    lay_out(table_cells(options.width, options.narrowing()))
+    tabulation.lay_out(tabulation.table_cells(options.width, options.narrowing()))
   }
 }
 
@@ -182,7 +149,7 @@ fn main() -> u8 {
         == if options.list {
           "{listing.list_text(options.width, options.narrowing(), options.limit?.value)}\n"
         } else {
-          "{lay_out(table_cells(options.width, options.narrowing()))}\n"
+          "{tabulation.lay_out(tabulation.table_cells(options.width, options.narrowing()))}\n"
         }
       and not cli.report called
   }
