@@ -1,5 +1,7 @@
 import server/scenarios { CommandResult, run_command }
-import ./arguments { Length }
+import ./arguments { Length, Lengths, Range, Square }
+import ./narrowing { Narrowing }
+import ./pattern { Width }
 import ./stacking
 import ./typing { BadValue, BadWidth, Given, Loose, Option }
 
