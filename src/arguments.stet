@@ -66,11 +66,8 @@ pub Lengths is Shown, FromText {
 // A square of the widest grid. Its row and column are counted from 1 at the top left, as typed.
 pub data Square { row: Width, column: Width }
 
-pub const bad_square: Literal =
-  "must be ROW,COLUMN, each from 1 to the width, separated by a comma alone"
-
 pub Square is Shown, FromText {
-  misfit = bad_square
+  misfit = "must be ROW,COLUMN, each from 1 to the width, separated by a comma alone"
 
   fn text(self) -> Text { "{@row},{@column}" }
 

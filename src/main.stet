@@ -6,23 +6,16 @@ import ./options { Options, program_name }
 import ./refusals
 import ./tabulation
 
-const flags: [Literal] = ["--full-size", "--list"]
-
 fn read_options() -> Options {
   claim if succeeds { cli.read<Options> returned result }
 
+  typed = Env.args()
+  arguments = typed.map(argument => argument[..])
   options = cli.read<Options>(program_name, reject_repeats: true) catch e {
-    fail refusals.refusal(e, Env.args().map(word => word[..]))
+    fail refusals.first_fault(e, arguments)
   }
 
-  // `reject_repeats` only covers the options that take a value. By now, an argument that looks
-  // like a flag is one, since it would have been refused as a value or a width.
-  for flag in flags {
-    if Env.args().count(argument => argument == flag) > 1 {
-      fail cli.invalid(program_name, "{flag} was given twice")
-    }
-  }
-
+  if refusals.repeated_flag(arguments) is some(fault) { fail fault }
   options
 }
 
