@@ -161,7 +161,7 @@ These are only tested:
 - **Time and stack.** test/widest.sh runs the built program for the tables of widths 6 to 9 and the
   whole list for width 9, with and without `--black-at` at that width, and gives each ten seconds.
 
-The model (src/model.tests and src/stacking.tests) calls none of the program's code. It finds its
+The model (src/model.tests, src/stacking.tests and src/expected_output.tests) calls none of the program's code. It finds its
 patterns by stacking whole rows, and up to width 5 that's compared with trying every symmetric grid.
 It works out the tables in test/tables again. It also lists every grid whose only fault
 is a pocket, and the tests see each one refused.

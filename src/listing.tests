@@ -1,6 +1,6 @@
 import ./arguments { Square }
+import ./expected_output { expected_list }
 import ./pictures { pattern_of }
-import ./stacking
 
 test "an entry has a heading, the rows from the top, and an empty line" {
   expect entry_text(pattern_of(["#...", "....", "....", "..##"]))
@@ -18,5 +18,5 @@ test "the list has as many patterns of each word count as the table" {
 test "the list for each black square matches the model's" {
   width = each(1..=7)
   narrowing = Narrowing { black_at: Square { row: each(1..=width), column: each(1..=width) } }
-  expect "{list_text(width, narrowing, none)}\n" == stacking.expected_list(width, narrowing)
+  expect "{list_text(width, narrowing, none)}\n" == expected_list(width, narrowing)
 }

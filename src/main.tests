@@ -1,9 +1,8 @@
 import server/scenarios { CommandResult, run_command }
-import ./arguments { Length, Lengths, Range, Square }
+import ./arguments { Square }
+import ./command_lines { BadValue, BadWidth, Choices, Given, Loose, Option }
+import ./expected_output { expected_list, expected_table }
 import ./narrowing { Narrowing }
-import ./pattern { Width }
-import ./stacking
-import ./typing { BadValue, BadWidth, Given, Loose, Option }
 
 test "the table lists word counts in order, and then the total" with scenarios {
   scenarios.run(main, autostart: false, () => {
@@ -21,7 +20,7 @@ test "the table lists word counts in order, and then the total" with scenarios {
 
 test "each width prints the table that stacking rows gives" with scenarios {
   width = each(1..=9)
-  expected = stacking.expected_table(width)
+  expected = expected_table(width)
   scenarios.run(main, autostart: false, () => {
     expect run_command("{width}") == CommandResult { stdout: expected }
   })
@@ -191,7 +190,7 @@ test "an empty list is only its last line" with scenarios {
 
 test "each width prints the list that stacking rows gives" with scenarios {
   width = each(1..=9)
-  expected = stacking.expected_list(width)
+  expected = expected_list(width)
   scenarios.run(main, autostart: false, () => {
     expect run_command("{width} --list") == CommandResult { stdout: expected }
   })
@@ -201,7 +200,7 @@ test "no number is too large to narrow or limit by" with scenarios {
   huge = "9".repeat(30)
   scenarios.run(main, autostart: false, () => {
     expect run_command("5 --list --words 0-{huge} --max-black {huge} --limit {huge}")
-      == CommandResult { stdout: stacking.expected_list(5) }
+      == CommandResult { stdout: expected_list(5) }
   })
 }
 
@@ -274,52 +273,15 @@ test "a black square off the middle lines of the widest grids matches the model"
   set_time_limit(120s)
   (width, row, column) = each((8, 1, 4), (9, 1, 1), (9, 8, 6))
   narrowing = Narrowing { black_at: Square { row, column } }
-  line = command_line(width, narrowing)
+  line = command_lines.asking_for(width, narrowing)
   scenarios.run(main, autostart: false, () => {
-    expect run_command(line) == CommandResult { stdout: stacking.expected_table(width, narrowing) }
-    expect run_command("{line} --list")
-      == CommandResult { stdout: stacking.expected_list(width, narrowing) }
+    expect run_command(line) == CommandResult { stdout: expected_table(width, narrowing) }
+    expect run_command("{line} --list") == CommandResult { stdout: expected_list(width, narrowing) }
   })
 }
 
-// Generated options are kept near what a small grid has, so that many of them leave some patterns.
 type SmallWidth = Int where 1 <= it <= 7
-type Few = Int where 0 <= it <= 24
-type FewLengths = List<Length> where it.size <= 3
 type SmallLimit = Int where 1 <= it <= 12
-
-data Choices {
-  words: (Few, Few)?,
-  max_black: Few?,
-  full_size: Bool,
-  across: FewLengths,
-  black_at: Square?,
-}
-
-// A square that's beyond the edge is wrapped around, into the grid.
-fn Choices.narrowing(self, width: Width) -> Narrowing {
-  var times = Map<Length, Int>()
-  for length in @across { times.increment(length) }
-  Narrowing {
-    words: @words.map(((low, more)) => Range { low, high: low + more }),
-    max_black: @max_black,
-    full_size: @full_size,
-    across: if times.is_empty() { none } else { Lengths { times } },
-    black_at: @black_at.map(square => {
-      Square { row: (square.row - 1) % width + 1, column: (square.column - 1) % width + 1 }
-    }),
-  }
-}
-
-fn command_line(width: Width, narrowing: Narrowing) -> Text {
-  var line = "{width}"
-  if narrowing.words is some(range) { line += " --words {range.low}-{range.high}" }
-  if narrowing.max_black is some(most) { line += " --max-black {most}" }
-  if narrowing.full_size { line += " --full-size" }
-  if narrowing.across is some(lengths) { line += " --across {lengths}" }
-  if narrowing.black_at is some(square) { line += " --black-at {square.row},{square.column}" }
-  line
-}
 
 test "a narrowed table and list match the model's" (
   width: SmallWidth,
@@ -327,13 +289,12 @@ test "a narrowed table and list match the model's" (
   limit: SmallLimit,
 ) with scenarios {
   narrowing = choices.narrowing(width)
-  line = command_line(width, narrowing)
+  line = command_lines.asking_for(width, narrowing)
   scenarios.run(main, autostart: false, () => {
-    expect run_command(line) == CommandResult { stdout: stacking.expected_table(width, narrowing) }
-    expect run_command("--list {line}")
-      == CommandResult { stdout: stacking.expected_list(width, narrowing) }
+    expect run_command(line) == CommandResult { stdout: expected_table(width, narrowing) }
+    expect run_command("--list {line}") == CommandResult { stdout: expected_list(width, narrowing) }
     expect run_command("--limit {limit} {line} --list")
-      == CommandResult { stdout: stacking.expected_list(width, narrowing, limit) }
+      == CommandResult { stdout: expected_list(width, narrowing, limit) }
   })
 }
 
@@ -430,7 +391,7 @@ test "a lone integer outside 1 to 9 is blamed, whatever values the options have"
 ) with scenarios {
   scenarios.run(main, autostart: false, () => {
     for width in BadWidth.all {
-      line = typing.line(typing.once_each(options), [(width.spelling, gap)])
+      line = command_lines.made_of(command_lines.once_each(options), [(width.spelling, gap)])
       expect run_command(line) == refused("WIDTH must be 1 to 9")
     }
   })
@@ -477,8 +438,9 @@ test "a malformed value is blamed on its option, whichever that is" with scenari
     for bad_value in BadValue.all {
       options = [Given { option, bad_value, is_joined }]
       for gap in 0..=1 {
-        line = typing.line(options, loose.map(argument => (argument.spelling(), Size(gap))))
-        expect run_command(line) == refused(typing.problems(options, loose)[0])
+        line =
+          command_lines.made_of(options, loose.map(argument => (argument.spelling(), Size(gap))))
+        expect run_command(line) == refused(command_lines.problems(options, loose)[0])
       }
     }
   })
@@ -490,9 +452,9 @@ test "a refusal names the fault that comes first, in any mix of options and loos
   drawn: List<Given>,
   loose: FewLoose,
 ) with scenarios {
-  options = typing.once_each(drawn)
-  line = typing.line(options, loose.map(((argument, gap)) => (argument.spelling(), gap)))
-  problems = typing.problems(options, loose.map(((argument, _)) => argument))
+  options = command_lines.once_each(drawn)
+  line = command_lines.made_of(options, loose.map(((argument, gap)) => (argument.spelling(), gap)))
+  problems = command_lines.problems(options, loose.map(((argument, _)) => argument))
   scenarios.run(main, autostart: false, () => {
     outcome = run_command(line)
     if problems.is_empty() {

@@ -1,6 +1,9 @@
-// Command lines for tests to draw. Each is put together from options and loose arguments, so a test
-// knows what's wrong with it without having to read it back.
+// Builds the command lines that tests run. Each is put together from options and loose arguments,
+// so a test knows what it asks for, or what's wrong with it, without having to read it back.
 import shlex
+import ./arguments { Length, Lengths, Range, Square }
+import ./narrowing { Narrowing }
+import ./pattern { Width }
 
 // A flag has no value that's good.
 pub table Option | spelling: Str | good_value: Str? {
@@ -11,6 +14,44 @@ pub table Option | spelling: Str | good_value: Str? {
   black_at       | "--black-at"  | "1,1"
   list           | "--list"      | none
   limit          | "--limit"     | "20"
+}
+
+// Generated options are kept near what a small grid has, so that many of them leave some patterns.
+type Few = Int where 0 <= it <= 24
+type FewLengths = List<Length> where it.size <= 3
+
+pub data Choices {
+  words: (Few, Few)?,
+  max_black: Few?,
+  full_size: Bool,
+  across: FewLengths,
+  black_at: Square?,
+}
+
+// A square that's beyond the edge is wrapped around, into the grid.
+pub fn Choices.narrowing(self, width: Width) -> Narrowing {
+  var times = Map<Length, Int>()
+  for length in @across { times.increment(length) }
+  Narrowing {
+    words: @words.map(((low, more)) => Range { low, high: low + more }),
+    max_black: @max_black,
+    full_size: @full_size,
+    across: if times.is_empty() { none } else { Lengths { times } },
+    black_at: @black_at.map(square => {
+      Square { row: (square.row - 1) % width + 1, column: (square.column - 1) % width + 1 }
+    }),
+  }
+}
+
+// A good command line, which asks for the table of just these patterns.
+pub fn asking_for(width: Width, narrowing: Narrowing) -> Text {
+  var line = "{width}"
+  if narrowing.words is some(range) { line += " --words {range.low}-{range.high}" }
+  if narrowing.max_black is some(most) { line += " --max-black {most}" }
+  if narrowing.full_size { line += " --full-size" }
+  if narrowing.across is some(lengths) { line += " --across {lengths}" }
+  if narrowing.black_at is some(square) { line += " --black-at {square.row},{square.column}" }
+  line
 }
 
 // What a refusal says after the name of an option whose value is malformed.
@@ -78,7 +119,7 @@ pub fn once_each(options: [Given]) -> List<Given> {
 }
 
 // Puts each loose argument before, between or after the options, in the gap that its number picks.
-pub fn line(options: [Given], loose: [(Str, Size)]) -> Text {
+pub fn made_of(options: [Given], loose: [(Str, Size)]) -> Text {
   var pieces = options.map(given => given.arguments())
   for (argument, gap) in loose { pieces.insert(gap % (pieces.size + 1), [argument]) }
   pieces.flat_map(piece => piece.map(argument => shlex.quote(argument))).join(" ")
