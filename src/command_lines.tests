@@ -54,16 +54,6 @@ pub fn asking_for(width: Width, narrowing: Narrowing) -> Text {
   line
 }
 
-// What a refusal says after the name of an option whose value is malformed.
-table form(option: Option) -> Str {
-  :words              => "must be N or LOW-HIGH, in whole numbers with LOW at most HIGH"
-  :max_black          => "must be a whole number, 0 or more"
-  :across             => "must be lengths from 3 to 9, separated by commas alone"
-  :black_at           => "must be ROW,COLUMN, each from 1 to the width, separated by a comma alone"
-  :limit              => "must be a whole number, 1 or more"
-  :full_size or :list => "doesn't take a value"
-}
-
 // Each of these is malformed whichever option it's given to.
 pub table BadValue | spelling: Str {
   empty            | ""
@@ -123,23 +113,4 @@ pub fn made_of(options: [Given], loose: [(Str, Size)]) -> Text {
   var pieces = options.map(given => given.arguments())
   for (argument, gap) in loose { pieces.insert(gap % (pieces.size + 1), [argument]) }
   pieces.flat_map(piece => piece.map(argument => shlex.quote(argument))).join(" ")
-}
-
-// The messages that may be given, any one of which will do. There are none if the line is good.
-pub fn problems(options: [Given], loose: [Loose]) -> List<Text> {
-  if loose is [:bad_width(_)] { return ["WIDTH must be 1 to 9"] }
-
-  malformed = options.filter(given => given.bad_value is not none).map(given => given.option)
-  if not malformed.is_empty() {
-    return malformed.map(option => "{option.spelling} {form(option)}")
-  }
-
-  named = options.map(given => given.option)
-  match loose {
-    [] => ["too few arguments for WIDTH: expected 1"]
-    [:good_width] if named.has(:limit) and not named.has(:list) => ["--limit needs --list"]
-    [:good_width] => []
-    [_] => ["WIDTH has to be an integer"]
-    else => ["too many arguments for WIDTH: expected 1"]
-  }
 }
