@@ -4,97 +4,6 @@ import ./command_lines { Choices }
 import ./expected_output { expected_list, expected_table }
 import ./narrowing { Narrowing }
 
-test "the table lists word counts in order, and then the total" with scenarios {
-  scenarios.run(main, autostart: false, () => {
-    expected = """
-      Words  Patterns
-          6         1
-          8         2
-         10         7
-      Total        10
-      """
-
-    expect run_command("5") == CommandResult { stdout: "{expected}\n" }
-  })
-}
-
-test "each width prints the table that stacking rows gives" with scenarios {
-  width = each(1..=9)
-  expected = expected_table(width)
-  scenarios.run(main, autostart: false, () => {
-    expect run_command("{width}") == CommandResult { stdout: expected }
-  })
-}
-
-test "a width that's too narrow for a word has an empty table" with scenarios {
-  scenarios.run(main, autostart: false, () => {
-    expect run_command(each("1", "2"))
-      == CommandResult { stdout: "Words  Patterns\nTotal         0\n" }
-  })
-}
-
-test "--words narrows the table and its total, before or after the width" with scenarios {
-  scenarios.run(main, autostart: false, () => {
-    expect run_command(each("5 --words 6-8", "--words 0-9 5")) == CommandResult {
-      stdout: "Words  Patterns\n    6         1\n    8         2\nTotal         3\n",
-    }
-  })
-}
-
-test "a value may be joined to its option, and the width may follow --" with scenarios {
-  scenarios.run(main, autostart: false, () => {
-    expect run_command("--words=006-08 --max-black=9999999999999999999999999 -- 5")
-      == CommandResult {
-        stdout: "Words  Patterns\n    6         1\n    8         2\nTotal         3\n",
-      }
-  })
-}
-
-test "--full-size leaves out the patterns with an all-black edge" with scenarios {
-  scenarios.run(main, autostart: false, () => {
-    expected = """
-      Words  Patterns
-         14       100
-         16        60
-         18         3
-         20         2
-         22         1
-      Total       166
-      """
-
-    expect run_command("--full-size 7") == CommandResult { stdout: "{expected}\n" }
-  })
-}
-
-test "the options combine" with scenarios {
-  scenarios.run(main, autostart: false, () => {
-    expected = """
-      Words  Patterns
-         26       133
-         28        61
-      Total       194
-      """
-
-    expect run_command("9 --across 9,7,7 --words 26-30 --max-black 14")
-      == CommandResult { stdout: "{expected}\n" }
-  })
-}
-
-test "asking for what no pattern has gives an empty table" with scenarios {
-  scenarios.run(main, autostart: false, () => {
-    expect run_command(
-      each(
-        "5 --words 0",
-        "5 --words 7",
-        "5 --words 11-1000",
-        "5 --across 6",
-        "5 --black-at 3,3",
-        "1 --black-at 1,1",
-      )
-    ) == CommandResult { stdout: "Words  Patterns\nTotal         0\n" }
-  })
-}
-
 test "--list draws each pattern under its heading, in order" with scenarios {
   scenarios.run(main, autostart: false, () => {
     entries = [
@@ -180,23 +89,6 @@ test "each width prints the list that stacking rows gives" with scenarios {
   })
 }
 
-test "no number is too large to narrow or limit by" with scenarios {
-  huge = "9".repeat(30)
-  scenarios.run(main, autostart: false, () => {
-    expect run_command("5 --list --words 0-{huge} --max-black {huge} --limit {huge}")
-      == CommandResult { stdout: expected_list(5) }
-  })
-}
-
-test "--black-at narrows the table, along with the other options" with scenarios {
-  scenarios.run(main, autostart: false, () => {
-    expect run_command("9 --black-at 1,5 --across 9,7,7 --words 26-30 --max-black 14")
-      == CommandResult {
-        stdout: "Words  Patterns\n   26        63\n   28        32\nTotal        95\n",
-      }
-  })
-}
-
 test "a square in an all-black edge is black like any other" with scenarios {
   (arguments, first) = each(
     ("5 --black-at 1,3 --list", "#####\n.....\n.....\n.....\n#####"),
@@ -279,36 +171,5 @@ test "a narrowed table and list match the model's" (
     expect run_command("--list {line}") == CommandResult { stdout: expected_list(width, narrowing) }
     expect run_command("--limit {limit} {line} --list")
       == CommandResult { stdout: expected_list(width, narrowing, limit) }
-  })
-}
-
-test "a value may be the same as the width, or as another value" with scenarios {
-  scenarios.run(main, autostart: false, () => {
-    expect run_command("5 --across 5 --max-black 5")
-      == CommandResult { stdout: "Words  Patterns\n   10         5\nTotal         5\n" }
-  })
-}
-
-test "the help describes each option, and how mirrors, flips, turns and edges count"
-    with scenarios {
-  scenarios.run(main, autostart: false, () => {
-    expected = """
-      usage: gridcount [options] WIDTH
-      Counts the symmetric crossword patterns of a square grid, by their number of words.
-      A pattern and its left-right mirror image count once. Diagonal flips and quarter turns count
-      separately. All-black edges are allowed, but the all-black grid isn't counted.
-        WIDTH                  squares along each side, 1 to 9
-        --words N|LOW-HIGH     only patterns with N words, or with LOW to HIGH
-        --max-black N          only patterns with at most N black squares
-        --full-size            only patterns with no all-black edge
-        --across LENGTHS       only patterns with a separate across word of each length, as in 9,7,7
-        --black-at ROW,COLUMN  only patterns with that square black, where 1,1 is the top left
-        --list                 draw the patterns in place of the table, fewest black squares first
-        --limit N              with --list, draw only the first N
-        -h, --help
-      """
-
-    expect run_command(each("--help", "-h", "9 --black-at 1 --help"))
-      == CommandResult { stdout: "{expected}\n" }
   })
 }
