@@ -4,6 +4,7 @@ import ./mirrors
 import ./narrowing { Narrowing }
 import ./pattern { Pattern, Width }
 import ./search
+import ./whiteness { shading }
 
 // Maps each word count that occurs to its number of patterns.
 pub fn count_by_words(width: Width, narrowing: Narrowing) -> Map<Int, Int> {
@@ -68,14 +69,14 @@ pub fn counted_patterns(width: Width, narrowing: Narrowing) -> Set<Pattern> {
 
   // The one that's kept is the whiter, unless that's white where a black square was asked for.
   claim every grid in result { definition.is_the_one_to_draw(grid, narrowing) } by {
-    pattern.shadings_never_tie(grid, grid.mirrored())
-    pattern.lesser_shading_is_whiter(grid, grid.mirrored())
+    whiteness.shadings_never_tie(grid, grid.mirrored())
+    whiteness.lesser_shading_is_whiter(grid, grid.mirrored())
   }
 
   var kept = Set<Pattern>()
   for grid in search.qualifying_patterns(width) {
     image = grid.mirrored()
-    is_preferred = grid.shading() <= image.shading() or narrowing.lacks_black_square(image)
+    is_preferred = shading(grid) <= shading(image) or narrowing.lacks_black_square(image)
     if is_preferred and narrowing.allows(grid) { kept.add(grid) }
   }
 
@@ -84,7 +85,7 @@ pub fn counted_patterns(width: Width, narrowing: Narrowing) -> Set<Pattern> {
       == (grid.width == width
         and definition.qualifies(grid)
         and definition.meets(grid, narrowing)
-        and (grid.shading() <= grid.mirrored().shading()
+        and (shading(grid) <= shading(grid.mirrored())
           or narrowing.lacks_black_square(grid.mirrored())))
   }
 

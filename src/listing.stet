@@ -3,6 +3,7 @@ import ./census
 import ./definition
 import ./narrowing { Narrowing }
 import ./pattern { Pattern, Width }
+import ./whiteness { shading }
 
 pub fn listed_patterns(width: Width, narrowing: Narrowing) -> List<Pattern> {
   // The list and the table agree.
@@ -62,15 +63,15 @@ pub fn listed_patterns(width: Width, narrowing: Narrowing) -> List<Pattern> {
 
 // Fewest black squares come first. Ties go to fewest words, and then to the whiter.
 fn sort_key(grid: Pattern) -> (Size, Size, List<u8>) {
-  (grid.black_count(), grid.word_count(), grid.shading())
+  (grid.black_count(), grid.word_count(), shading(grid))
 }
 
 proof fn keys_give_the_order(a: Pattern, b: Pattern) {
   require a.width == b.width, a != b, sort_key(a) <= sort_key(b)
   claim definition.is_listed_before(a, b)
 
-  pattern.shadings_never_tie(a, b)
-  pattern.lesser_shading_is_whiter(a, b)
+  whiteness.shadings_never_tie(a, b)
+  whiteness.lesser_shading_is_whiter(a, b)
 }
 
 proof fn one_of_two_is_listed_once(grids: [Pattern], a: Pattern, b: Pattern) {

@@ -74,52 +74,6 @@ pub fn Pattern.mirrored(self) -> Pattern {
 
 pub proof fn mirror_undoes_itself(grid: Pattern) { claim grid.mirrored().mirrored() == grid }
 
-// Lists the squares of the widest grid in reading order, with 0 for white and 1 for black. So the
-// whiter of two patterns has the lesser shading.
-pub fn Pattern.shading(self) -> List<u8> {
-  claim result.size == max_width * max_width
-  claim every at, shade in result { shade == u8(not @is_white(at / max_width, at % max_width)) }
-
-  List.filled_by(max_width * max_width, at => u8(not @is_white(at / max_width, at % max_width)))
-}
-
-pub proof fn lesser_shading_is_whiter(a: Pattern, b: Pattern) {
-  claim if a.shading() < b.shading() { definition.is_whiter(a, b) }
-
-  if a.shading() < b.shading() {
-    at = first_difference(a.shading(), b.shading(), 0)
-    (row, column) = (at / max_width, at % max_width)
-    prove every r: Line, c: Line {
-      if r < row or (r == row and c < column) { a.is_white(r, c) == b.is_white(r, c) }
-    } by {
-      prove if r * max_width + c < at {
-        a.shading()[r * max_width + c] == b.shading()[r * max_width + c]
-      }
-    }
-  }
-}
-
-spec fn first_difference(a: [u8], b: [u8], from: Int) -> Int {
-  require a.size == b.size, a.less(b), 0 <= from <= a.size, a[..from] == b[..from]
-  decreases a.size - from
-  claim 0 <= result < a.size and a[result] < b[result] and a[..result] == b[..result]
-
-  proof less_past(a, b, from)
-
-  if a[from] != b[from] { from } else { first_difference(a, b, from + 1) }
-}
-
-pub proof fn shadings_never_tie(a: Pattern, b: Pattern) {
-  require a.width == b.width
-  claim a.shading() < b.shading() or b.shading() < a.shading() or a == b
-
-  if a.shading() == b.shading() {
-    prove every row: Line, column: Line { a.is_white(row, column) == b.is_white(row, column) } by {
-      prove a.shading()[row * max_width + column] == b.shading()[row * max_width + column]
-    }
-  }
-}
-
 // Counts the unbroken runs of white squares, across and down, by their first squares.
 pub fn Pattern.word_count(self) -> Size {
   claim result == range_list(0, @width).sum(row => words_starting_in(self, row, @width))

@@ -42,13 +42,3 @@ test "across words of each length match the model" (width: Width, black: List<(L
       == model.across_lengths(picture).count(each => each == length)
   }
 }
-
-test "the whiter pattern has the lesser shading" (
-  width: Width,
-  a: List<(Line, Line)>,
-  b: List<(Line, Line)>,
-) {
-  (picture, other) = (with_black_squares(width, a), with_black_squares(width, b))
-  expect (pattern_of(picture).shading() < pattern_of(other).shading())
-    == model.is_whiter(picture, other)
-}
