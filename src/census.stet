@@ -1,5 +1,6 @@
 // Counts the qualifying patterns of one width that meet the options, by their number of words.
 import ./definition
+import ./measures { word_count }
 import ./mirrors
 import ./narrowing { Narrowing }
 import ./pattern { Pattern, Width }
@@ -10,7 +11,7 @@ import ./whiteness { shading }
 pub fn count_by_words(width: Width, narrowing: Narrowing) -> Map<Int, Int> {
   claim every words: Int {
     (result.get(words) else 0)
-      == counted_patterns(width, narrowing).keys().count(grid => grid.word_count() == words)
+      == counted_patterns(width, narrowing).keys().count(grid => word_count(grid) == words)
   }
 
   // A word count that no pattern has is left out.
@@ -23,12 +24,12 @@ pub fn count_by_words(width: Width, narrowing: Narrowing) -> Map<Int, Int> {
   grids = counted_patterns(width, narrowing).keys()
   for at, grid in grids {
     invariant every words: Int {
-      (counts.get(words) else 0) == grids[..at].count(done => done.word_count() == words)
+      (counts.get(words) else 0) == grids[..at].count(done => word_count(done) == words)
     }
 
     invariant counts.values().sum() == at
 
-    counts.increment(grid.word_count())
+    counts.increment(word_count(grid))
   }
 
   counts
@@ -55,7 +56,7 @@ pub fn counted_patterns(width: Width, narrowing: Narrowing) -> Set<Pattern> {
 
   // The mirror image that a counted pattern stands for qualifies, and has as many words.
   claim every grid in result {
-    definition.qualifies(grid.mirrored()) and grid.mirrored().word_count() == grid.word_count()
+    definition.qualifies(grid.mirrored()) and word_count(grid.mirrored()) == word_count(grid)
   } by {
     // There's a lemma for each half of the claim.
     mirrors.mirror_qualifies_too(grid)

@@ -1,8 +1,11 @@
-// SPEC.md's definition of a qualifying pattern, and what it takes to meet the narrowing options.
-// The claims are stated in these terms, and none of this is built into the program.
+// Defines a qualifying pattern and a word, as SPEC.md does, and then what it takes to meet the
+// narrowing options and where a pattern goes in the list. The claims are stated in these terms, and
+// none of this is built into the program. Keep it apart from the code that it checks, however alike
+// they look, so that one slip can't change both.
 import ./arguments { Lengths, Square }
+import ./measures { across_count, black_count, word_count }
 import ./narrowing { Narrowing }
-import ./pattern { Line, Pattern }
+import ./pattern { Line, Pattern, max_width }
 
 pub spec fn qualifies(grid: Pattern) -> Bool {
   is_symmetric(grid) and has_only_long_words(grid) and is_connected(grid)
@@ -66,9 +69,46 @@ pub spec fn is_sealed(grid: Pattern, region: Pattern) -> Bool {
   }
 }
 
+// A word is an unbroken run of white squares. It has just one first square, which is white and
+// comes after a black one or the edge, so words are counted by their first squares.
+pub spec fn words_starting_at(grid: Pattern, row: Int, column: Int) -> Int {
+  if not (0 <= row < grid.width and 0 <= column < grid.width) { return 0 }
+  starts_across = grid.is_white(row, column) and not grid.is_white(row, column - 1)
+  starts_down = grid.is_white(row, column) and not grid.is_white(row - 1, column)
+  Int(starts_across) + Int(starts_down)
+}
+
+// The squares from `first` on are white for just this length, with black or the edge at each end.
+pub spec fn is_across_word(grid: Pattern, length: Int, row: Int, first: Int) -> Bool {
+  if not (0 <= row < grid.width and 0 <= first < grid.width and 1 <= length <= max_width) {
+    return false
+  }
+
+  not grid.is_white(row, first - 1)
+    and not grid.is_white(row, first + length)
+    and every column in first..first + length { grid.is_white(row, column) }
+}
+
+// The next three each count within one row, and look only at its first `columns` squares. With the
+// grid's width, that's the whole row, and measures.stet claims that `word_count`, `across_count`
+// and `black_count` are the sums of those rows. The proofs need part of a row too, since they go
+// along it a square at a time: the loops in measures.stet say what they've counted so far, and the
+// lemmas in mirrors.stet cut a row in two.
+pub spec fn words_starting_in(grid: Pattern, row: Int, columns: Int) -> Int {
+  range_list(0, columns).sum(column => words_starting_at(grid, row, column))
+}
+
+pub spec fn across_words_in(grid: Pattern, length: Int, row: Int, columns: Int) -> Int {
+  range_list(0, columns).count(column => is_across_word(grid, length, row, column))
+}
+
+pub spec fn black_squares_in(grid: Pattern, row: Int, columns: Int) -> Int {
+  range_list(0, columns).count(column => not grid.is_white(row, column))
+}
+
 pub spec fn meets(grid: Pattern, narrowing: Narrowing) -> Bool {
-  (narrowing.words is not some(range) or range.low <= grid.word_count() <= range.high)
-    and (narrowing.max_black is not some(most) or grid.black_count() <= most)
+  (narrowing.words is not some(range) or range.low <= word_count(grid) <= range.high)
+    and (narrowing.max_black is not some(most) or black_count(grid) <= most)
     and (not narrowing.full_size or is_full_size(grid))
     and (narrowing.across is not some(lengths) or has_across_words(grid, lengths))
     and (narrowing.black_at is not some(square) or is_black_at(grid, square))
@@ -81,7 +121,7 @@ pub spec fn is_black_at(grid: Pattern, square: Square) -> Bool {
 
 // A length that was given twice takes two words.
 pub spec fn has_across_words(grid: Pattern, lengths: Lengths) -> Bool {
-  every length, times in lengths.times { grid.across_count(length) >= times }
+  every length, times in lengths.times { across_count(grid, length) >= times }
 }
 
 // None of the four edges is all black.
@@ -109,7 +149,7 @@ pub spec fn is_the_one_to_draw(grid: Pattern, narrowing: Narrowing) -> Bool {
 }
 
 pub spec fn is_listed_before(grid: Pattern, other: Pattern) -> Bool {
-  if grid.black_count() != other.black_count() { return grid.black_count() < other.black_count() }
-  if grid.word_count() != other.word_count() { return grid.word_count() < other.word_count() }
+  if black_count(grid) != black_count(other) { return black_count(grid) < black_count(other) }
+  if word_count(grid) != word_count(other) { return word_count(grid) < word_count(other) }
   is_whiter(grid, other)
 }

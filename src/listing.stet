@@ -1,6 +1,7 @@
 // Puts the counted patterns in order, and draws them.
 import ./census
 import ./definition
+import ./measures { black_count, word_count }
 import ./narrowing { Narrowing }
 import ./pattern { Pattern, Width }
 import ./whiteness { shading }
@@ -9,7 +10,7 @@ pub fn listed_patterns(width: Width, narrowing: Narrowing) -> List<Pattern> {
   // The list and the table agree.
   claim result.size == census.counted_patterns(width, narrowing).size
   claim every words: Int {
-    result.count(grid => grid.word_count() == words)
+    result.count(grid => word_count(grid) == words)
       == (census.count_by_words(width, narrowing).get(words) else 0)
   }
 
@@ -63,7 +64,7 @@ pub fn listed_patterns(width: Width, narrowing: Narrowing) -> List<Pattern> {
 
 // Fewest black squares come first. Ties go to fewest words, and then to the whiter.
 fn sort_key(grid: Pattern) -> (Size, Size, List<u8>) {
-  (grid.black_count(), grid.word_count(), shading(grid))
+  (black_count(grid), word_count(grid), shading(grid))
 }
 
 proof fn keys_give_the_order(a: Pattern, b: Pattern) {
@@ -100,7 +101,7 @@ pub fn list_text(width: Width, narrowing: Narrowing, limit: Size?) -> Text {
 
 // Ends with an empty line.
 fn entry_text(grid: Pattern) -> Text {
-  "{grid.word_count()} words, {grid.black_count()} black\n{drawn_rows(grid).join("\n")}\n\n"
+  "{word_count(grid)} words, {black_count(grid)} black\n{drawn_rows(grid).join("\n")}\n\n"
 }
 
 fn drawn_rows(grid: Pattern) -> List<Text> {

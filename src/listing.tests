@@ -14,7 +14,7 @@ test "the list has as many patterns of each word count as the table" {
   width = each(1..=9)
   narrowing = Narrowing { full_size: each(false, true) }
   var listed = Map<Int, Int>()
-  for grid in listed_patterns(width, narrowing) { listed.increment(grid.word_count()) }
+  for grid in listed_patterns(width, narrowing) { listed.increment(word_count(grid)) }
   expect listed == census.count_by_words(width, narrowing)
 }
 

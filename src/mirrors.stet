@@ -1,11 +1,12 @@
 // Why a pattern and its mirror image can count as one. None of this is built into the program.
-import ./definition
+import ./definition { across_words_in, black_squares_in, is_across_word, words_starting_in }
+import ./measures { across_count, black_count, word_count }
 import ./narrowing { Narrowing }
-import ./pattern { Line, Pattern, Width, across_words_in, black_squares_in, words_starting_in }
+import ./pattern { Line, Pattern, Width }
 
 // So the table doesn't depend on which of the two is kept.
 pub proof fn mirror_keeps_word_count(grid: Pattern) {
-  claim grid.mirrored().word_count() == grid.word_count()
+  claim word_count(grid.mirrored()) == word_count(grid)
 
   image = grid.mirrored()
   prove every row in 0..grid.width {
@@ -97,7 +98,7 @@ pub proof fn mirror_meets_the_same_options(grid: Pattern, narrowing: Narrowing) 
   mirror_keeps_full_size(grid)
   mirror_keeps_full_size(grid.mirrored())  // This gives the other direction.
   prove every length: Width {
-    grid.mirrored().across_count(length) == grid.across_count(length)
+    across_count(grid.mirrored(), length) == across_count(grid, length)
   } by {
     mirror_keeps_across_count(grid, length)
   }
@@ -108,7 +109,7 @@ proof fn mirror_keeps_full_size(grid: Pattern) {
 }
 
 proof fn mirror_keeps_black_count(grid: Pattern) {
-  claim grid.mirrored().black_count() == grid.black_count()
+  claim black_count(grid.mirrored()) == black_count(grid)
 
   image = grid.mirrored()
   prove every row in 0..grid.width {
@@ -130,7 +131,7 @@ proof fn row_has_same_black_from_either_end(grid: Pattern, image: Pattern, row: 
 }
 
 proof fn mirror_keeps_across_count(grid: Pattern, length: Width) {
-  claim grid.mirrored().across_count(length) == grid.across_count(length)
+  claim across_count(grid.mirrored(), length) == across_count(grid, length)
 
   image = grid.mirrored()
   prove every row in 0..grid.width {
@@ -161,11 +162,11 @@ proof fn row_has_same_across_from_either_end(
     row_has_same_across_from_either_end(grid, image, length, row, right - 1)
     across_word_has_a_mirror_image(grid, length, row, right - 1)
   } else {
-    prove every first in left..grid.width { not pattern.is_across_word(grid, length, row, first) }
+    prove every first in left..grid.width { not is_across_word(grid, length, row, first) }
   }
 }
 
 proof fn across_word_has_a_mirror_image(grid: Pattern, length: Width, row: Line, first: Line) {
-  claim pattern.is_across_word(grid.mirrored(), length, row, first)
-    == pattern.is_across_word(grid, length, row, grid.width - length - first)
+  claim is_across_word(grid.mirrored(), length, row, first)
+    == is_across_word(grid, length, row, grid.width - length - first)
 }

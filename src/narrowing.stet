@@ -1,6 +1,7 @@
 // Decides whether one pattern meets the narrowing options.
 import ./arguments { Lengths, Range, Square }
 import ./definition
+import ./measures { across_count, black_count, word_count }
 import ./pattern { Line, Pattern, max_width }
 
 // An option that wasn't given rules nothing out.
@@ -16,8 +17,8 @@ pub fn Narrowing.allows(self, grid: Pattern) -> Bool {
   claim result == definition.meets(grid, self)
 
   if @lacks_black_square(grid) { return false }
-  if @words is some(range) and not (range.low <= grid.word_count() <= range.high) { return false }
-  if @max_black is some(most) and grid.black_count() > most { return false }
+  if @words is some(range) and not (range.low <= word_count(grid) <= range.high) { return false }
+  if @max_black is some(most) and black_count(grid) > most { return false }
   if @full_size and not is_full_size(grid) { return false }
   if @across is some(lengths) and not has_across_words(grid, lengths) { return false }
   true
@@ -29,7 +30,7 @@ pub fn Narrowing.lacks_black_square(self, grid: Pattern) -> Bool {
 }
 
 fn has_across_words(grid: Pattern, lengths: Lengths) -> Bool {
-  lengths.times.all((length, times) => grid.across_count(length) >= times)
+  lengths.times.all((length, times) => across_count(grid, length) >= times)
 }
 
 fn is_full_size(grid: Pattern) -> Bool {
