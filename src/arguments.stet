@@ -44,6 +44,7 @@ pub Range is Shown, FromText {
   }
 }
 
+// A word length that `--across` can ask for. No qualifying pattern has a shorter word.
 pub type Length = Int where 3 <= it <= max_width
 
 // Maps each word length that was given to the number of times that it was.
@@ -63,8 +64,11 @@ pub Lengths is Shown, FromText {
   }
 }
 
-// A square of the widest grid. Its row and column are counted from 1 at the top left, as typed.
-pub data Square { row: Width, column: Width }
+// A row or a column as it's typed, counted from 1 at the top left. A `pattern.Line` counts from 0.
+pub type Coordinate = Int where 1 <= it <= max_width
+
+// A square of the widest grid.
+pub data Square { row: Coordinate, column: Coordinate }
 
 pub Square is Shown, FromText {
   misfit = "must be ROW,COLUMN, each from 1 to the width, separated by a comma alone"
@@ -73,8 +77,8 @@ pub Square is Shown, FromText {
 
   fn read(text: Str) -> Square? {
     (first, second) = text.cut(',')
-    row = try Width.of(try whole_number(first))
-    column = try Width.of(try whole_number(try second))
+    row = try Coordinate.of(try whole_number(first))
+    column = try Coordinate.of(try whole_number(try second))
     Square { row, column }
   }
 }

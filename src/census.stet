@@ -50,7 +50,7 @@ pub fn counted_patterns(width: Width, narrowing: Narrowing) -> Set<Pattern> {
     }
   } by {
     pattern.mirror_undoes_itself(grid)
-    mirrors.mirror_meets_the_same_options(grid, narrowing)
+    mirrors.mirror_meets_the_same_options_except_black_at(grid, narrowing)
     if definition.qualifies(grid) { mirrors.mirror_qualifies_too(grid) }
   }
 

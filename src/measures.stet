@@ -1,7 +1,10 @@
 // Counts the words and the black squares of one pattern. Each count is proved to match its
 // definition in definition.stet.
 import ./definition { across_words_in, black_squares_in, words_starting_in }
-import ./pattern { Line, Pattern, Width }
+import ./pattern { Line, Pattern, max_width }
+
+// A word may have just one or two letters here, since the pattern needn't qualify.
+pub type WordLength = Int where 1 <= it <= max_width
 
 // Counts the unbroken runs of white squares, across and down, by their first squares.
 pub fn word_count(grid: Pattern) -> Size {
@@ -39,7 +42,7 @@ pub fn black_count(grid: Pattern) -> Size {
 }
 
 // Counts the across words of exactly this many letters, by their first squares.
-pub fn across_count(grid: Pattern, length: Width) -> Size {
+pub fn across_count(grid: Pattern, length: WordLength) -> Size {
   claim result
     == range_list(0, grid.width).sum(row => across_words_in(grid, length, row, grid.width))
 
@@ -56,7 +59,7 @@ pub fn across_count(grid: Pattern, length: Width) -> Size {
   words
 }
 
-fn starts_across_word(grid: Pattern, length: Width, row: Line, column: Line) -> Bool {
+fn starts_across_word(grid: Pattern, length: WordLength, row: Line, column: Line) -> Bool {
   claim result == definition.is_across_word(grid, length, row, column)
 
   if grid.is_white(row, column - 1) or grid.is_white(row, column + length) { return false }

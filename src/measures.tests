@@ -1,5 +1,5 @@
 import ./model
-import ./pattern { max_width }
+import ./pattern { Width }
 import ./pictures { pattern_of, with_black_squares }
 
 test "words are counted across and down" {

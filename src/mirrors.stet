@@ -1,6 +1,6 @@
 // Why a pattern and its mirror image can count as one. None of this is built into the program.
 import ./definition { across_words_in, black_squares_in, is_across_word, words_starting_in }
-import ./measures { across_count, black_count, word_count }
+import ./measures { WordLength, across_count, black_count, word_count }
 import ./narrowing { Narrowing }
 import ./pattern { Line, Pattern, Width }
 
@@ -89,7 +89,7 @@ pub proof fn mirror_also_swaps_top_and_bottom(grid: Pattern) {
 }
 
 // So only asking for a black square can keep one of the two without the other.
-pub proof fn mirror_meets_the_same_options(grid: Pattern, narrowing: Narrowing) {
+pub proof fn mirror_meets_the_same_options_except_black_at(grid: Pattern, narrowing: Narrowing) {
   spec others = Narrowing { ..narrowing, black_at: none }
   claim definition.meets(grid.mirrored(), others) == definition.meets(grid, others)
 
@@ -97,7 +97,7 @@ pub proof fn mirror_meets_the_same_options(grid: Pattern, narrowing: Narrowing) 
   mirror_keeps_black_count(grid)
   mirror_keeps_full_size(grid)
   mirror_keeps_full_size(grid.mirrored())  // This gives the other direction.
-  prove every length: Width {
+  prove every length: WordLength {
     across_count(grid.mirrored(), length) == across_count(grid, length)
   } by {
     mirror_keeps_across_count(grid, length)
@@ -130,7 +130,7 @@ proof fn row_has_same_black_from_either_end(grid: Pattern, image: Pattern, row: 
   }
 }
 
-proof fn mirror_keeps_across_count(grid: Pattern, length: Width) {
+proof fn mirror_keeps_across_count(grid: Pattern, length: WordLength) {
   claim across_count(grid.mirrored(), length) == across_count(grid, length)
 
   image = grid.mirrored()
@@ -147,7 +147,7 @@ proof fn mirror_keeps_across_count(grid: Pattern, length: Width) {
 proof fn row_has_same_across_from_either_end(
   grid: Pattern,
   image: Pattern,
-  length: Width,
+  length: WordLength,
   row: Line,
   right: Int,
 ) {
@@ -166,7 +166,7 @@ proof fn row_has_same_across_from_either_end(
   }
 }
 
-proof fn across_word_has_a_mirror_image(grid: Pattern, length: Width, row: Line, first: Line) {
+proof fn across_word_has_a_mirror_image(grid: Pattern, length: WordLength, row: Line, first: Line) {
   claim is_across_word(grid.mirrored(), length, row, first)
     == is_across_word(grid, length, row, grid.width - length - first)
 }

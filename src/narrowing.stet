@@ -37,14 +37,14 @@ fn is_full_size(grid: Pattern) -> Bool {
   claim result == definition.is_full_size(grid)
 
   last = grid.width - 1
-  has_white(at => grid.is_white(0, at))
-    and has_white(at => grid.is_white(last, at))
-    and has_white(at => grid.is_white(at, 0))
-    and has_white(at => grid.is_white(at, last))
+  edge_has_white(at => grid.is_white(0, at))
+    and edge_has_white(at => grid.is_white(last, at))
+    and edge_has_white(at => grid.is_white(at, 0))
+    and edge_has_white(at => grid.is_white(at, last))
 }
 
 // `is_white` describes the squares along one edge.
-fn has_white(is_white: fn(Line) -> Bool) -> Bool {
+fn edge_has_white(is_white: fn(Line) -> Bool) -> Bool {
   for at in 0..max_width {
     if is_white(at) { return true }
   }
