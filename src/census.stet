@@ -58,7 +58,6 @@ pub fn counted_patterns(width: Width, narrowing: Narrowing) -> Set<Pattern> {
   claim every grid in result {
     definition.qualifies(grid.mirrored()) and word_count(grid.mirrored()) == word_count(grid)
   } by {
-    // There's a lemma for each half of the claim.
     mirrors.mirror_qualifies_too(grid)
     mirrors.mirror_keeps_word_count(grid)
   }
@@ -76,6 +75,9 @@ pub fn counted_patterns(width: Width, narrowing: Narrowing) -> Set<Pattern> {
 
   var kept = Set<Pattern>()
   for grid in search.qualifying_patterns(width) {
+    // The search finds both of a pair, and this one gives way if its image is whiter. But an image
+    // that lacks the black square asked for won't be kept, so giving way to it would lose the pair.
+    // No other option needs that care, since the image meets those whenever this pattern does.
     image = grid.mirrored()
     is_preferred = shading(grid) <= shading(image) or narrowing.lacks_black_square(image)
     if is_preferred and narrowing.allows(grid) { kept.add(grid) }

@@ -19,7 +19,7 @@ pub fn listed_patterns(width: Width, narrowing: Narrowing) -> List<Pattern> {
     grid.width == width and definition.qualifies(grid) and definition.meets(grid, narrowing)
   }
 
-  // She never has to flip a drawing to get her black square.
+  // Every drawing has `#` just where `--black-at` asks, so none has to be flipped to be used.
   claim if narrowing.black_at is some(square) and square.row <= width and square.column <= width {
     every grid in result { drawn_rows(grid)[square.row - 1][square.column - 1] == '#' }
   }

@@ -32,7 +32,8 @@ fn main() -> u8 {
   claim never uses Log except [cli.report]
   claim read_options called
 
-  // A width gets its table or its list, and no message beside it.
+  // A width gets its table or its list, and no message beside it. This spells out what `answer`
+  // does, and doesn't call it, so that one slip can't change both.
   claim every read_options returned options {
     result == 0
       and io.printed()

@@ -4,7 +4,7 @@ import ./measures { WordLength, across_count, black_count, word_count }
 import ./narrowing { Narrowing }
 import ./pattern { Line, Pattern, Width }
 
-// So the table doesn't depend on which of the two is kept.
+// A pattern and its mirror image have as many words, so the table doesn't depend on which is kept.
 pub proof fn mirror_keeps_word_count(grid: Pattern) {
   claim word_count(grid.mirrored()) == word_count(grid)
 
@@ -32,7 +32,7 @@ proof fn row_has_same_words_from_either_end(grid: Pattern, image: Pattern, row: 
   }
 }
 
-// So either of the two stands for both.
+// The mirror image of a qualifying pattern qualifies too, so either of the two can stand for both.
 pub proof fn mirror_qualifies_too(grid: Pattern) {
   require definition.qualifies(grid)
   claim definition.qualifies(grid.mirrored())
@@ -88,7 +88,8 @@ pub proof fn mirror_also_swaps_top_and_bottom(grid: Pattern) {
   }
 }
 
-// So only asking for a black square can keep one of the two without the other.
+// Only `--black-at` can be met by a pattern and not by its mirror image. Each of the other options
+// depends on something that a mirror leaves as it was.
 pub proof fn mirror_meets_the_same_options_except_black_at(grid: Pattern, narrowing: Narrowing) {
   spec others = Narrowing { ..narrowing, black_at: none }
   claim definition.meets(grid.mirrored(), others) == definition.meets(grid, others)
